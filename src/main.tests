@@ -1,0 +1,64 @@
+// These tests run the real main on a simulated network and clock, so a wait takes no time and a
+// race can be repeated.
+import server/scenarios { checkpoint, send_sigterm, wait, write_bytes, write_bytes_until }
+
+fn with_server(scenario: fn()) {
+  scenarios.run(main, settings: ["--listen", "127.0.0.1:8090"], scenario)
+}
+
+// Sends a command on the named connection, and returns its reply about 100 ms after that arrives.
+fn ask(connection: Str, line: Str) -> Text {
+  reply = write_bytes_until(connection, "{line}\n", 90s, so_far => so_far.bytes().ends_with("\n"))
+  reply.bytes().utf8_lossy().trim_suffix("\n")
+}
+
+// Returns the value of a reply's NAME=VALUE field.
+fn field(reply: Str, name: Str) -> Text {
+  word = reply.words().first_where(word => word.starts_with("{name}="))
+    else panic("no {name} in: {reply}")
+  word.trim_prefix("{name}=")
+}
+
+test "a polarizer takes time to turn, and every client sees it" with scenarios {
+  with_server(() => {
+    expect ask("ada", "rotate b 45") == "ok"
+    moving = ask("max", "status")
+    expect field(moving, "moving_a") == "no" and field(moving, "moving_b") == "yes"
+
+    wait(1s)
+    still = ask("max", "status")
+    expect field(still, "angle_a") == "0.00" and field(still, "angle_b") == "45.00"
+    expect field(still, "moving_b") == "no"
+  })
+}
+
+test "bad arguments get the usage, and an unknown command closes the connection" with scenarios {
+  with_server(() => {
+    expect ask("ada", "rotate a") == "err usage rotate a|b DEGREES (-360 to 360, in steps of 0.01)"
+    expect ask("ada", "\r\nrotate a 0\r") == "ok"
+
+    reply = write_bytes("ada", "spin\nrotate a 90\n", 1s)
+    expect reply.bytes().starts_with("err unknown the commands are status, rotate")
+    expect reply.is_closed()
+    expect field(ask("max", "status"), "angle_a") == "0.00"
+  })
+}
+
+test "a line that is too long closes the connection" with scenarios {
+  with_server(() => {
+    expect ask("ada", "status".pad_end(256)).starts_with("ok")
+    reply = write_bytes("ada", "{"status".pad_end(257)}\n", 1s)
+    expect reply.bytes() == "err too_long a line has at most 256 bytes\n"
+    expect reply.is_closed()
+  })
+}
+
+test "a shutdown doesn't wait for an idle client" with scenarios {
+  with_server(() => {
+    expect ask("ada", "rotate a 0") == "ok"
+    since = checkpoint()
+    send_sigterm()
+    expect since.exit_codes() == [0]
+    expect checkpoint().at - since.at < 1000
+  })
+}

@@ -1,0 +1,36 @@
+// A polarizer on a motor that turns at a steady speed.
+
+pub type Degrees = Decimal(2)
+pub type Angle = Degrees where -360 <= it <= 360
+
+// The time that it takes to turn by 0.01°, which makes 50° a second.
+const step_time = 200us
+
+// The motor's latest move. The angle at any time follows from it, so nothing has to tick.
+pub type Polarizer { origin: Angle, pub readonly target: Angle, started: MonotonicTime }
+
+pub fn Polarizer.new() -> Polarizer {
+  Polarizer { origin: 0, target: 0, started: MonotonicTime.distant_past() }
+}
+
+fn Polarizer.steps(self) -> Int { (@target.units - @origin.units).abs() }
+
+pub fn Polarizer.arrives(self) -> MonotonicTime { @started + step_time * @steps() }
+
+pub fn Polarizer.is_moving(self, now: MonotonicTime) -> Bool { @started <= now < @arrives() }
+
+pub fn Polarizer.angle_at(self, time: MonotonicTime) -> Angle {
+  if time <= @started { return @origin }
+  if time >= @arrives() { return @target }
+  steps_done = (time - @started) / step_time
+  Degrees.units(@origin.units + if @target > @origin { steps_done } else { -steps_done })
+}
+
+// Turns toward `target` from wherever the polarizer is, even in the middle of another move.
+pub fn Polarizer.rotate(edit self, target: Angle, now: MonotonicTime) {
+  // The polarizer never jumps.
+  claim @angle_at(now) == (old self).angle_at(now)
+  claim @target == target
+
+  self = Polarizer { origin: @angle_at(now), target, started: now }
+}

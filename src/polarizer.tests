@@ -1,0 +1,28 @@
+test "a polarizer turns at 50 degrees a second, and stops at its target" {
+  start = Clock.monotonic()
+  var polarizer = Polarizer()
+  expect not polarizer.is_moving(start)
+
+  polarizer.rotate(-22.5, start)
+  expect polarizer.is_moving(start)
+  expect polarizer.angle_at(start + 100ms) == -5
+  expect polarizer.is_moving(start + 450ms - 1us)
+  expect not polarizer.is_moving(start + 450ms)
+  expect polarizer.angle_at(start + 1h) == -22.5
+}
+
+test "a new target turns it around from where it is" {
+  start = Clock.monotonic()
+  var polarizer = Polarizer()
+  polarizer.rotate(90, start)
+  polarizer.rotate(0, start + 1s)
+  expect polarizer.angle_at(start + 1.5s) == 25
+  expect polarizer.arrives() == start + 2s
+}
+
+test "a polarizer that is already at its target doesn't move" {
+  now = Clock.monotonic()
+  var polarizer = Polarizer()
+  polarizer.rotate(0, now)
+  expect not polarizer.is_moving(now)
+}

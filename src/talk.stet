@@ -1,0 +1,60 @@
+// Handles one connection: it reads each line, runs it as a command, and sends one line back.
+import net
+import shared_state
+import tasks
+import server/listener
+import ./command { Command }
+import ./reply
+import ./state { Shared }
+
+const max_line_size = 256
+
+pub const options: listener.Options = listener.Options {
+  // A student at a prompt stops to think, but gives way if the server is full.
+  idle_timeout: 30m,
+  read_timeout: 60s,
+  evict_when_full: :any_idle,
+  shutdown_timeout: 4s,
+  files_per_connection: 0,
+  limits: tasks.Limits { cpu: :per_slice(10s), memory: 1 << 20 },
+}
+
+pub fn handle_connection(edit connection: listener.Connection) {
+  loop {
+    connection.mark_idle()  // A shutdown doesn't wait for a connection that is between requests.
+    line = connection.read_line(max_line_size)
+    if line.trim().is_empty() { continue }
+
+    request = command.parse(line) catch error {
+      connection.send("{reply.parse_error(error)}\n")
+
+      // The client may be speaking some other protocol, so none of its later lines are run.
+      if error is :unknown_command { return }
+      continue
+    }
+
+    connection.send("{run(request)}\n")
+  }
+}
+
+fn run(request: Command) -> Text {
+  match request {
+    :status => {
+      now = Clock.monotonic()
+      return shared_state.read(Shared, bench => reply.status(bench, now))
+    }
+    :rotate(channel, target) =>
+      shared_state.change(Shared, (bench, _) => bench.rotate(channel, target, Clock.monotonic()))
+  }
+
+  "ok"
+}
+
+// The listener calls this whenever a connection ends, unless handle_connection returned normally.
+pub fn send_goodbye(socket: net.Conn, reason: listener.EndReason) {
+  match reason {
+    :full => _ = Net.write(socket, "err full the server has no room for this connection\n")
+    :too_long => _ = Net.write(socket, "err too_long a line has at most {max_line_size} bytes\n")
+    :draining | :idle | :stopped(_) | :closed | :aborted => {}
+  }
+}

@@ -1,13 +1,23 @@
 // One optical table. Its rules are given the time, and use no ports.
-import ./channel { Both, Channel }
-import ./polarizer { Angle, Polarizer }
+import ./channel { Channel }
+import ./optics { Optics, Rate, StillTooBright }
+import ./polarizer { Angle }
 
-pub type Bench { pub readonly polarizers: Both<Polarizer> }
+pub type Bench { pub readonly optics: Optics }
 
-pub fn Bench.new() -> Bench {
-  Bench { polarizers: Both { a: Polarizer(), b: Polarizer() } }
-}
+pub type Adjustment =
+  | rotate(Channel, Angle)
+  | source(Rate)
+  | light(Channel, Rate)
+  | restart(Channel)
 
-pub fn Bench.rotate(edit self, channel: Channel, target: Angle, now: MonotonicTime) {
-  @polarizers.at(channel).rotate(target, now)
+pub fn Bench.new() -> Bench { Bench { optics: Optics() } }
+
+pub fn Bench.adjust(edit self, adjustment: Adjustment, now: MonotonicTime) fails StillTooBright {
+  match adjustment {
+    :rotate(channel, target) => @optics.rotate(channel, target, now)
+    :source(rate) => @optics.set_pair_rate(rate)
+    :light(channel, rate) => @optics.set_stray_light(channel, rate)
+    :restart(channel) => @optics.restart(channel)
+  }
 }

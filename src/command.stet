@@ -1,12 +1,17 @@
 // Turns a line into a command. Every number's range is checked here, as it comes in.
+import ./bench { Adjustment }
 import ./channel { Channel }
+import ./optics { Rate }
 import ./polarizer { Angle, Degrees }
 
-pub type Command = status | rotate(Channel, Angle)
+pub type Command = status | adjust(Adjustment)
 
 pub table Verb | usage: Str {
   status       | "status"
   rotate       | "rotate a|b DEGREES (-360 to 360, in steps of 0.01)"
+  source       | "source PAIRS_PER_SECOND (0 to 1000000000)"
+  light        | "light a|b PHOTONS_PER_SECOND (0 to 1000000000)"
+  restart      | "restart a|b"
 }
 
 pub type ParseError = unknown_command | bad_arguments(Verb)
@@ -22,15 +27,27 @@ pub fn parse(line: [u8]) -> Command fails ParseError {
 fn parse_arguments(verb: Verb, arguments: [Str]) -> Command? {
   match (verb, arguments) {
     (:status, []) => :status
+    else => :adjust(try parse_adjustment(verb, arguments))
+  }
+}
+
+fn parse_adjustment(verb: Verb, arguments: [Str]) -> Adjustment? {
+  match (verb, arguments) {
     (:rotate, [channel, angle]) =>
       :rotate(try Channel.from_name(channel), try Angle.of(try Degrees.read(angle)))
+    (:source, [rate]) => :source(try Rate.of(try rate.to_int()))
+    (:light, [channel, rate]) =>
+      :light(try Channel.from_name(channel), try Rate.of(try rate.to_int()))
+    (:restart, [channel]) => :restart(try Channel.from_name(channel))
     else => none
   }
 }
 
-expect parse(" rotate  b -22.5") == :rotate(:b, -22.5)
+expect parse(" rotate  b -22.5") == :adjust(:rotate(:b, -22.5))
 expect parse("rotate a 360.01") fails :bad_arguments(:rotate)
 expect parse("rotate a 0.001") fails :bad_arguments(:rotate)
 expect parse("rotate c 0") fails :bad_arguments(:rotate)
+expect parse("source -1") fails :bad_arguments(:source)
+expect parse("light a 1000000001") fails :bad_arguments(:light)
 expect parse("status now") fails :bad_arguments(:status)
 expect parse("spin a 0") fails :unknown_command

@@ -1,5 +1,6 @@
 // These tests run the real main on a simulated network and clock, so a wait takes no time and a
 // race can be repeated.
+import tasks
 import server/scenarios { checkpoint, send_sigterm, wait, write_bytes, write_bytes_until }
 
 fn with_server(scenario: fn()) {
@@ -29,6 +30,27 @@ test "a polarizer takes time to turn, and every client sees it" with scenarios {
     still = ask("max", "status")
     expect field(still, "angle_a") == "0.00" and field(still, "angle_b") == "45.00"
     expect field(still, "moving_b") == "no"
+  })
+}
+
+test "a tripped detector can't be restarted while the light remains" with scenarios {
+  with_server(() => {
+    expect ask("ada", "source 3000000") == "ok"
+    expect ask("max", "restart b")
+      == "err too_bright over 1000000 photons a second still reach detector b"
+
+    expect ask("ada", "source 20000") == "ok"
+    expect ask("max", "restart b") == "ok"
+    status = ask("max", "status")
+    expect field(status, "tripped_a") == "yes" and field(status, "tripped_b") == "no"
+  })
+}
+
+test "a restart that races with a lamp never leaves the detector on" with scenarios {
+  with_server(() => {
+    lines = ["restart a", "light a 2000000", "restart a"]
+    _ = simulate(only: [], () => tasks.map_index(3, i => ask("client-{i}", lines[i])))
+    expect field(ask("ada", "status"), "tripped_a") == "yes"
   })
 }
 

@@ -3,6 +3,7 @@ import net
 import shared_state
 import tasks
 import server/listener
+import ./bench { Bench }
 import ./command { Command }
 import ./reply
 import ./state { Shared }
@@ -41,13 +42,21 @@ fn run(request: Command) -> Text {
   match request {
     :status => {
       now = Clock.monotonic()
-      return shared_state.read(Shared, bench => reply.status(bench, now))
+      shared_state.read(Shared, bench => reply.status(bench, now))
     }
-    :rotate(channel, target) =>
-      shared_state.change(Shared, (bench, _) => bench.rotate(channel, target, Clock.monotonic()))
-  }
+    :adjust(adjustment) => {
+      change_bench((bench, now) => bench.adjust(adjustment, now)) catch refusal {
+        return reply.too_bright(refusal)
+      }
 
-  "ok"
+      "ok"
+    }
+  }
+}
+
+// The clock is read inside the change, so a bench never sees time go backward.
+fn change_bench<R: Owned, E>(change: pure fn(edit Bench, MonotonicTime) -> R fails E) -> R fails E {
+  shared_state.change(Shared, (bench, _) => change(edit bench, Clock.monotonic()))
 }
 
 // The listener calls this whenever a connection ends, unless handle_connection returned normally.

@@ -1,0 +1,84 @@
+// All that decides which photons are detected: the source, the polarizers, the stray light, and
+// whether each detector is on.
+import ./channel { Both, Channel }
+import ./polarizer { Angle, Polarizer }
+
+// Pairs or photons per second. It goes well past what a detector can stand.
+pub type Rate = Int where 0 <= it <= 1_000_000_000
+
+// A detector trips when more photons than this reach it in a second.
+pub const max_load = 1_000_000
+
+// The path of one photon of each pair.
+pub data Arm { polarizer: Polarizer, stray_light: Rate = 0, is_tripped: Bool = false }
+
+pub type Optics { pub readonly pair_rate: Rate, pub readonly arms: Both<Arm> }
+  // No detector is ever on under too much light.
+  claim every channel: Channel {
+    if has_too_much_light(@pair_rate, @arms.at(channel)) { @arms.at(channel).is_tripped }
+  }
+
+  // A trip is latched, and only a restart clears it.
+  claim every method except [restart] {
+    every channel: Channel {
+      if (old @arms).at(channel).is_tripped { @arms.at(channel).is_tripped }
+    }
+  }
+
+spec fn has_too_much_light(pair_rate: Int, arm: Arm) -> Bool {
+  pair_rate + 2 * arm.stray_light > 2_000_000
+}
+
+pub data StillTooBright { channel: Channel }
+
+pub fn Optics.new() -> Optics {
+  arm = Arm { polarizer: Polarizer() }
+  Optics { pair_rate: 20_000, arms: Both { a: arm, b: arm } }
+}
+
+// Half of the source's photons pass a polarizer at any angle, since each one alone is unpolarized.
+fn Arm.is_overloaded(self, pair_rate: Rate) -> Bool {
+  pair_rate.ceil_div(2) + @stray_light > max_load
+}
+
+fn Arm.trip_if_overloaded(edit self, pair_rate: Rate) {
+  if @is_overloaded(pair_rate) { @is_tripped = true }
+}
+
+pub fn Optics.rotate(edit self, channel: Channel, target: Angle, now: MonotonicTime) {
+  @arms.at(channel).polarizer.rotate(target, now)
+}
+
+pub fn Optics.set_pair_rate(edit self, rate: Rate) {
+  // A detector doesn't trip without cause.
+  claim every channel: Channel {
+    @arms.at(channel).is_tripped
+      == ((old @arms).at(channel).is_tripped or has_too_much_light(rate, @arms.at(channel)))
+  }
+
+  @pair_rate = rate
+  @arms.a.trip_if_overloaded(rate)
+  @arms.b.trip_if_overloaded(rate)
+}
+
+pub fn Optics.set_stray_light(edit self, channel: Channel, rate: Rate) {
+  claim every each: Channel {
+    @arms.at(each).is_tripped
+      == ((old @arms).at(each).is_tripped or has_too_much_light(@pair_rate, @arms.at(each)))
+  }
+
+  edit arm = @arms.at(channel)
+  arm.stray_light = rate
+  arm.trip_if_overloaded(@pair_rate)
+}
+
+pub fn Optics.restart(edit self, channel: Channel) fails StillTooBright {
+  claim fails == has_too_much_light(old @pair_rate, (old @arms).at(channel))
+  claim @arms.at(channel).is_tripped == fails
+  claim every other: Channel {
+    if other != channel { @arms.at(other) == (old @arms).at(other) }
+  }
+
+  if @arms.at(channel).is_overloaded(@pair_rate) { fail StillTooBright { channel } }
+  @arms.at(channel).is_tripped = false
+}

@@ -1,9 +1,36 @@
 // One optical table. Its rules are given the time, and use no ports.
 import ./channel { Channel }
+import ./count { Count, Length }
 import ./optics { Optics, Rate, StillTooBright }
-import ./polarizer { Angle }
+import ./polarizer { Angle, Polarizer }
 
-pub type Bench { pub readonly optics: Optics }
+pub type Bench { pub readonly optics: Optics, pub readonly latest_count: Count? = none }
+  // A count that isn't marked has the polarizers at its angles for every microsecond of it. A
+  // polarizer only remembers its latest move, so this covers the time since that move began, and it
+  // covered the time before that until then.
+  claim if @latest_count is some(count) and not count.saw_motion {
+    every channel: Channel {
+      holds_still(@optics.arms.at(channel).polarizer, count.angles.at(channel), count)
+    }
+  }
+
+spec fn holds_still(polarizer: Polarizer, angle: Angle, count: Count) -> Bool {
+  every time: MonotonicTime {
+    if count.started <= time < count.ends() and time >= polarizer.started {
+      polarizer.angle_at(time) == angle
+    }
+  }
+}
+
+spec fn is_any_moving(optics: Optics, now: MonotonicTime) -> Bool {
+  any channel: Channel { optics.arms.at(channel).polarizer.is_moving(now) }
+}
+
+spec fn is_any_tripped(optics: Optics) -> Bool {
+  any channel: Channel { optics.arms.at(channel).is_tripped }
+}
+
+pub type CountError = running(number: Size) | no_such_count
 
 pub type Adjustment =
   | rotate(Channel, Angle)
@@ -13,11 +40,68 @@ pub type Adjustment =
 
 pub fn Bench.new() -> Bench { Bench { optics: Optics() } }
 
+// Returns when the latest move or count began. The rules rely on time never going back before it.
+fn Bench.latest_start(self) -> MonotonicTime {
+  latest_move = max(@optics.arms.a.polarizer.started, @optics.arms.b.polarizer.started)
+  if @latest_count is some(count) { max(latest_move, count.started) } else { latest_move }
+}
+
 pub fn Bench.adjust(edit self, adjustment: Adjustment, now: MonotonicTime) fails StillTooBright {
+  require now >= @latest_start()
+
+  // A running count is marked exactly when there's cause, and it keeps its marks.
+  claim if succeeds and old @latest_count is some(was) and was.is_running(now) {
+    @latest_count is some(count)
+      and count.number == was.number
+      and count.saw_motion == (was.saw_motion or is_any_moving(@optics, now))
+      and count.saw_trip == (was.saw_trip or is_any_tripped(@optics))
+  }
+
   match adjustment {
     :rotate(channel, target) => @optics.rotate(channel, target, now)
     :source(rate) => @optics.set_pair_rate(rate)
     :light(channel, rate) => @optics.set_stray_light(channel, rate)
     :restart(channel) => @optics.restart(channel)
   }
+
+  if edit @latest_count is some(count) { count.observe(@optics, now) }
+}
+
+// Starts a count in place of the last one, and returns its number.
+pub fn Bench.start_count(edit self, length: Length, now: MonotonicTime) -> Size fails CountError {
+  require now >= @latest_start()
+
+  claim fails == (old @latest_count is some(was) and was.is_running(now))
+  claim if succeeds {
+    @latest_count is some(count)
+      and count.number == result
+      and count.saw_motion == is_any_moving(@optics, now)
+      and count.saw_trip == is_any_tripped(@optics)
+  }
+
+  if @latest_count is some(count) and count.is_running(now) {
+    fail CountError.running(count.number)
+  }
+
+  number = (@latest_count?.number else 0) + 1
+  @latest_count = Count(number, length, @optics, now)
+  number
+}
+
+// The caller names the count, so that it never gets someone else's by mistake.
+pub fn Bench.finished_count(self, number: Size, now: MonotonicTime) -> Count fails CountError {
+  claim if succeeds {
+    result == @latest_count and result.number == number and now >= result.ends()
+  }
+
+  count = @latest_count else fail CountError.no_such_count
+  if count.number != number { fail CountError.no_such_count }
+  if count.is_running(now) { fail CountError.running(number) }
+  count
+}
+
+// Returns the time by which the moves and the count that have been started will all have ended.
+pub fn Bench.busy_until(self) -> MonotonicTime {
+  motors_stop = max(@optics.arms.a.polarizer.arrives(), @optics.arms.b.polarizer.arrives())
+  if @latest_count is some(count) { max(motors_stop, count.ends()) } else { motors_stop }
 }

@@ -1,10 +1,11 @@
 // Turns a line into a command. Every number's range is checked here, as it comes in.
 import ./bench { Adjustment }
 import ./channel { Channel }
+import ./count { Length, Seconds }
 import ./optics { Rate }
 import ./polarizer { Angle, Degrees }
 
-pub type Command = status | adjust(Adjustment)
+pub type Command = status | adjust(Adjustment) | count(Length) | wait | result(number: Size)
 
 pub table Verb | usage: Str {
   status       | "status"
@@ -12,6 +13,9 @@ pub table Verb | usage: Str {
   source       | "source PAIRS_PER_SECOND (0 to 1000000000)"
   light        | "light a|b PHOTONS_PER_SECOND (0 to 1000000000)"
   restart      | "restart a|b"
+  count        | "count SECONDS (0.001 to 60)"
+  wait         | "wait"
+  result       | "result COUNT"
 }
 
 pub type ParseError = unknown_command | bad_arguments(Verb)
@@ -27,6 +31,9 @@ pub fn parse(line: [u8]) -> Command fails ParseError {
 fn parse_arguments(verb: Verb, arguments: [Str]) -> Command? {
   match (verb, arguments) {
     (:status, []) => :status
+    (:count, [length]) => :count(try Length.of(try Seconds.read(length)))
+    (:wait, []) => :wait
+    (:result, [number]) => :result(try Size.of(try number.to_int()))
     else => :adjust(try parse_adjustment(verb, arguments))
   }
 }
@@ -49,5 +56,7 @@ expect parse("rotate a 0.001") fails :bad_arguments(:rotate)
 expect parse("rotate c 0") fails :bad_arguments(:rotate)
 expect parse("source -1") fails :bad_arguments(:source)
 expect parse("light a 1000000001") fails :bad_arguments(:light)
+expect parse("count 0") fails :bad_arguments(:count)
+expect parse("count 60.001") fails :bad_arguments(:count)
 expect parse("status now") fails :bad_arguments(:status)
 expect parse("spin a 0") fails :unknown_command

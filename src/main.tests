@@ -20,6 +20,13 @@ fn field(reply: Str, name: Str) -> Text {
   word.trim_prefix("{name}=")
 }
 
+// Takes a count from start to finish, and returns its result.
+fn measure(connection: Str, seconds: Str) -> Text {
+  number = field(ask(connection, "count {seconds}"), "count")
+  expect ask(connection, "wait") == "ok"
+  ask(connection, "result {number}")
+}
+
 test "a polarizer takes time to turn, and every client sees it" with scenarios {
   with_server(() => {
     expect ask("ada", "rotate b 45") == "ok"
@@ -54,6 +61,49 @@ test "a restart that races with a lamp never leaves the detector on" with scenar
   })
 }
 
+test "a count takes its time, and only the latest one has a result" with scenarios {
+  with_server(() => {
+    expect ask("ada", "result 1") == "err no_count that isn't this bench's latest count"
+    since = checkpoint()
+    expect ask("ada", "count 2.5") == "ok count=1"
+    expect field(ask("max", "status"), "counting") == "yes"
+    expect ask("ada", "result 1") == "err busy count 1 is still running"
+    expect ask("ada", "wait") == "ok"
+    expect 2500 <= checkpoint().at - since.at < 2700
+    expect ask("max", "result 1")
+      .starts_with("ok count=1 valid=yes moved=no tripped=no seconds=2.500")
+
+    expect field(measure("max", "1"), "count") == "2"
+    expect ask("ada", "result 1").starts_with("err no_count")
+  })
+}
+
+test "a count is invalid if another client turns a polarizer during it" with scenarios {
+  with_server(() => {
+    expect ask("ada", "count 2") == "ok count=1"
+    expect ask("max", "rotate a 1") == "ok"
+    expect ask("ada", "wait") == "ok"
+    expect ask("ada", "result 1").starts_with("ok count=1 valid=no moved=yes tripped=no")
+  })
+}
+
+test "of clients that start a count at once, only one does" with scenarios {
+  with_server(() => {
+    replies = simulate(only: [], () => tasks.map_index(3, i => ask("client-{i}", "count 5")))
+    busy = "err busy count 1 is still running"
+    expect replies.sorted() == [busy, busy, "ok count=1"]
+  })
+}
+
+test "a count that races with a rotation is invalid, whichever comes first" with scenarios {
+  with_server(() => {
+    lines = ["count 1", "rotate b 45"]
+    _ = simulate(only: [], () => tasks.map_index(2, i => ask("client-{i}", lines[i])))
+    expect ask("ada", "wait") == "ok"
+    expect field(ask("ada", "result 1"), "valid") == "no"
+  })
+}
+
 test "bad arguments get the usage, and an unknown command closes the connection" with scenarios {
   with_server(() => {
     expect ask("ada", "rotate a") == "err usage rotate a|b DEGREES (-360 to 360, in steps of 0.01)"
@@ -75,9 +125,10 @@ test "a line that is too long closes the connection" with scenarios {
   })
 }
 
-test "a shutdown doesn't wait for an idle client" with scenarios {
+test "a shutdown doesn't wait for an idle client or a waiting one" with scenarios {
   with_server(() => {
     expect ask("ada", "rotate a 0") == "ok"
+    expect write_bytes("max", "count 60\nwait\n", 1s).bytes() == "ok count=1\n"
     since = checkpoint()
     send_sigterm()
     expect since.exit_codes() == [0]

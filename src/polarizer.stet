@@ -7,7 +7,11 @@ pub type Angle = Degrees where -360 <= it <= 360
 const step_time = 200us
 
 // The motor's latest move. The angle at any time follows from it, so nothing has to tick.
-pub type Polarizer { origin: Angle, pub readonly target: Angle, started: MonotonicTime }
+pub type Polarizer {
+  origin: Angle,
+  pub readonly target: Angle,
+  pub readonly started: MonotonicTime,
+}
 
 pub fn Polarizer.new() -> Polarizer {
   Polarizer { origin: 0, target: 0, started: MonotonicTime.distant_past() }

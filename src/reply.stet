@@ -1,12 +1,15 @@
 // The wording of replies. Each is one line: `ok` and any NAME=VALUE fields, or `err`, a code and a
 // sentence.
-import ./bench { Bench }
+import ./bench { Bench, CountError }
 import ./channel { Channel }
 import ./command { ParseError, Verb }
+import ./count { Count }
 import ./optics { StillTooBright }
 
 pub fn status(bench: Bench, now: MonotonicTime) -> Text {
-  var line = "ok source={bench.optics.pair_rate}"
+  is_counting = bench.latest_count is some(count) and count.is_running(now)
+  var line = "ok count={bench.latest_count?.number else 0} counting={yes_or_no(is_counting)}"
+  line += " source={bench.optics.pair_rate}"
   for channel in Channel.all {
     arm = bench.optics.arms.at(channel)
     line += " angle_{channel}={arm.polarizer.angle_at(now)}"
@@ -16,6 +19,26 @@ pub fn status(bench: Bench, now: MonotonicTime) -> Text {
   }
 
   line
+}
+
+pub fn totals(count: Count) -> Text {
+  var line = heading(count)
+  line += " seconds={count.length} angle_a={count.angles.a} angle_b={count.angles.b}"
+  line
+}
+
+// Every reply that has a count's numbers begins by saying whether they can be trusted.
+fn heading(count: Count) -> Text {
+  var line = "ok count={count.number} valid={yes_or_no(count.is_valid())}"
+  line += " moved={yes_or_no(count.saw_motion)} tripped={yes_or_no(count.saw_trip)}"
+  line
+}
+
+pub fn count_error(error: CountError) -> Text {
+  match error {
+    :running(number) => "err busy count {number} is still running"
+    :no_such_count => "err no_count that isn't this bench's latest count"
+  }
 }
 
 pub fn parse_error(error: ParseError) -> Text {

@@ -3,8 +3,9 @@ import net
 import shared_state
 import tasks
 import server/listener
-import ./bench { Bench }
+import ./bench { Bench, CountError }
 import ./command { Command }
+import ./optics { StillTooBright }
 import ./reply
 import ./state { Shared }
 
@@ -34,24 +35,47 @@ pub fn handle_connection(edit connection: listener.Connection) {
       continue
     }
 
-    connection.send("{run(request)}\n")
+    answer = run(edit connection, request) catch error {
+      match error {
+        StillTooBright(refusal) => reply.too_bright(refusal)
+        CountError(refusal) => reply.count_error(refusal)
+        listener.EndReason(reason) => fail reason
+      }
+    }
+
+    connection.send("{answer}\n")
   }
 }
 
-fn run(request: Command) -> Text {
+fn run(edit connection: listener.Connection, request: Command) -> Text {
   match request {
-    :status => {
-      now = Clock.monotonic()
-      shared_state.read(Shared, bench => reply.status(bench, now))
-    }
+    :status => read_bench(reply.status)
     :adjust(adjustment) => {
-      change_bench((bench, now) => bench.adjust(adjustment, now)) catch refusal {
-        return reply.too_bright(refusal)
-      }
-
+      change_bench((bench, now) => bench.adjust(adjustment, now))
       "ok"
     }
+    :count(length) => "ok count={change_bench((bench, now) => bench.start_count(length, now))}"
+    :wait => {
+      connection.flush()
+      sleep_until(read_bench((bench, _) => bench.busy_until()))
+      "ok"
+    }
+    :result(number) => reply.totals(read_bench((bench, now) => bench.finished_count(number, now)))
   }
+}
+
+// Sleeps in short steps, because a shutdown doesn't interrupt a sleep.
+fn sleep_until(deadline: MonotonicTime) fails listener.EndReason {
+  while Clock.monotonic() < deadline {
+    if listener.is_draining() { fail listener.EndReason.draining }
+    step = min(deadline - Clock.monotonic(), 250ms)
+    if tasks.sleep(step) is not :woke { fail listener.EndReason.aborted }
+  }
+}
+
+fn read_bench<R: Owned, E>(look: pure fn(Bench, MonotonicTime) -> R fails E) -> R fails E {
+  now = Clock.monotonic()
+  shared_state.read(Shared, bench => look(bench, now))
 }
 
 // The clock is read inside the change, so a bench never sees time go backward.

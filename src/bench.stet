@@ -1,10 +1,14 @@
 // One optical table. Its rules are given the time, and use no ports.
 import ./channel { Channel }
-import ./count { Count, Length }
+import ./count { Count, Length, Seed, Settings }
 import ./optics { Optics, Rate, StillTooBright }
 import ./polarizer { Angle, Polarizer }
 
-pub type Bench { pub readonly optics: Optics, pub readonly latest_count: Count? = none }
+pub type Bench {
+  pub readonly optics: Optics,
+  pub readonly settings: Settings = Settings {},
+  pub readonly latest_count: Count? = none,
+}
   // A count that isn't marked has the polarizers at its angles for every microsecond of it. A
   // polarizer only remembers its latest move, so this covers the time since that move began, and it
   // covered the time before that until then.
@@ -37,6 +41,7 @@ pub type Adjustment =
   | source(Rate)
   | light(Channel, Rate)
   | restart(Channel)
+  | seed(Seed)
 
 pub fn Bench.new() -> Bench { Bench { optics: Optics() } }
 
@@ -62,6 +67,10 @@ pub fn Bench.adjust(edit self, adjustment: Adjustment, now: MonotonicTime) fails
     :source(rate) => @optics.set_pair_rate(rate)
     :light(channel, rate) => @optics.set_stray_light(channel, rate)
     :restart(channel) => @optics.restart(channel)
+    :seed(seed) => {
+      @settings.seed = seed
+      @settings.counts_since_seed = 0
+    }
   }
 
   if edit @latest_count is some(count) { count.observe(@optics, now) }
@@ -84,7 +93,8 @@ pub fn Bench.start_count(edit self, length: Length, now: MonotonicTime) -> Size 
   }
 
   number = (@latest_count?.number else 0) + 1
-  @latest_count = Count(number, length, @optics, now)
+  @latest_count = Count(number, length, @settings, @optics, now)
+  @settings.counts_since_seed += 1
   number
 }
 

@@ -1,7 +1,7 @@
 // Turns a line into a command. Every number's range is checked here, as it comes in.
 import ./bench { Adjustment }
 import ./channel { Channel }
-import ./count { Length, Seconds }
+import ./count { Length, Seconds, Seed }
 import ./optics { Rate }
 import ./polarizer { Angle, Degrees }
 
@@ -13,6 +13,7 @@ pub table Verb | usage: Str {
   source       | "source PAIRS_PER_SECOND (0 to 1000000000)"
   light        | "light a|b PHOTONS_PER_SECOND (0 to 1000000000)"
   restart      | "restart a|b"
+  seed         | "seed NUMBER (0 to 9223372036854775807)"
   count        | "count SECONDS (0.001 to 60)"
   wait         | "wait"
   result       | "result COUNT"
@@ -46,6 +47,7 @@ fn parse_adjustment(verb: Verb, arguments: [Str]) -> Adjustment? {
     (:light, [channel, rate]) =>
       :light(try Channel.from_name(channel), try Rate.of(try rate.to_int()))
     (:restart, [channel]) => :restart(try Channel.from_name(channel))
+    (:seed, [seed]) => :seed(try Seed.of(try seed.to_int()))
     else => none
   }
 }

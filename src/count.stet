@@ -6,26 +6,46 @@ import ./polarizer { Angle }
 pub type Seconds = Decimal(3)
 pub type Length = Seconds where 0.001 <= it <= 60
 
+// A count is simulated in slices of this length, each with the optics as they were at its start.
+pub const slice_ms = 10
+
+pub type Seed = Int where it >= 0
+
+// A count keeps the settings that it started with.
+pub data Settings { seed: Seed = 1, counts_since_seed: Size = 0 }
+
+// The optics from a slice's start until the next phase.
+data Phase { from_ms: Int, optics: Optics }
+
 pub type Count {
   pub readonly number: Size,
   pub readonly started: MonotonicTime,
   pub readonly length: Length,
+  pub readonly settings: Settings,
   pub readonly angles: Both<Angle>,  // as they were at the start
   pub readonly saw_motion: Bool = false,
   pub readonly saw_trip: Bool = false,
+  phases: List<Phase>,  // in order, and at most one for each slice
 }
   // An invalid count never becomes valid again.
   claim every method {
     (@saw_motion or not old @saw_motion) and (@saw_trip or not old @saw_trip)
   }
 
-pub fn Count.new(number: Size, length: Length, optics: Optics, now: MonotonicTime) -> Count {
+pub fn Count.new(
+  number: Size,
+  length: Length,
+  settings: Settings,
+  optics: Optics,
+  now: MonotonicTime,
+) -> Count {
   angles = Both {
     a: optics.arms.a.polarizer.angle_at(now),
     b: optics.arms.b.polarizer.angle_at(now),
   }
 
-  var count = Count { number, started: now, length, angles }
+  phases: List<Phase> = [Phase { from_ms: 0, optics }]
+  var count = Count { number, started: now, length, settings, angles, phases }
   count.mark_if_disturbed(optics, now)
   count
 }
@@ -45,7 +65,16 @@ pub fn Count.observe(edit self, optics: Optics, now: MonotonicTime) {
   // Nothing that happens after a count can change it.
   claim if now >= (old self).ends() { self == old self }
 
-  if @is_running(now) { @mark_if_disturbed(optics, now) }
+  if not @is_running(now) { return }
+  @mark_if_disturbed(optics, now)
+
+  from_ms = (now - @started).round_up(Duration.from_ms(slice_ms)).ms()
+  if @phases.last()?.from_ms == from_ms { @phases.pop() }
+  @phases.push(Phase { from_ms, optics })
+}
+
+pub fn Count.optics_at(self, elapsed_ms: Size) -> Optics {
+  @phases[@phases.partition_point(phase => phase.from_ms <= elapsed_ms) - 1].optics
 }
 
 fn Count.mark_if_disturbed(edit self, optics: Optics, now: MonotonicTime) {

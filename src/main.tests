@@ -78,6 +78,29 @@ test "a count takes its time, and only the latest one has a result" with scenari
   })
 }
 
+// Returns the part of a result that comes after the count's number.
+fn numbers_of(result: Str) -> Text {
+  result.cut_text("valid=").1 else panic("not a result: {result}")
+}
+
+test "a seed repeats its series of counts, whenever they are taken" with scenarios {
+  with_server(() => {
+    expect ask("ada", "seed 42") == "ok"
+    first = numbers_of(measure("ada", "0.5"))
+    second = numbers_of(measure("ada", "0.5"))
+    expect first != second
+    expect numbers_of(ask("max", "result 2")) == second
+
+    wait(1234ms)
+    expect ask("max", "seed 42") == "ok"
+    expect numbers_of(measure("max", "0.5")) == first
+    expect numbers_of(measure("max", "0.5")) == second
+
+    expect ask("max", "seed 43") == "ok"
+    expect numbers_of(measure("max", "0.5")) != first
+  })
+}
+
 test "a count is invalid if another client turns a polarizer during it" with scenarios {
   with_server(() => {
     expect ask("ada", "count 2") == "ok count=1"

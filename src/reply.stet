@@ -4,12 +4,13 @@ import ./bench { Bench, CountError }
 import ./channel { Channel }
 import ./command { ParseError, Verb }
 import ./count { Count }
+import ./measurement { Measurement }
 import ./optics { StillTooBright }
 
 pub fn status(bench: Bench, now: MonotonicTime) -> Text {
   is_counting = bench.latest_count is some(count) and count.is_running(now)
   var line = "ok count={bench.latest_count?.number else 0} counting={yes_or_no(is_counting)}"
-  line += " source={bench.optics.pair_rate}"
+  line += " seed={bench.settings.seed} source={bench.optics.pair_rate}"
   for channel in Channel.all {
     arm = bench.optics.arms.at(channel)
     line += " angle_{channel}={arm.polarizer.angle_at(now)}"
@@ -21,9 +22,11 @@ pub fn status(bench: Bench, now: MonotonicTime) -> Text {
   line
 }
 
-pub fn totals(count: Count) -> Text {
+pub fn totals(measurement: Measurement) -> Text {
+  Measurement { count, singles } = measurement
   var line = heading(count)
   line += " seconds={count.length} angle_a={count.angles.a} angle_b={count.angles.b}"
+  line += " singles_a={singles.a} singles_b={singles.b}"
   line
 }
 

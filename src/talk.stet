@@ -1,10 +1,12 @@
 // Handles one connection: it reads each line, runs it as a command, and sends one line back.
+import cores
 import net
 import shared_state
 import tasks
 import server/listener
 import ./bench { Bench, CountError }
 import ./command { Command }
+import ./measurement { Measurement }
 import ./optics { StillTooBright }
 import ./reply
 import ./state { Shared }
@@ -18,7 +20,7 @@ pub const options: listener.Options = listener.Options {
   evict_when_full: :any_idle,
   shutdown_timeout: 4s,
   files_per_connection: 0,
-  limits: tasks.Limits { cpu: :per_slice(10s), memory: 1 << 20 },
+  limits: tasks.Limits { cpu: :per_slice(10s), memory: 16 << 20 },
 }
 
 pub fn handle_connection(edit connection: listener.Connection) {
@@ -60,8 +62,15 @@ fn run(edit connection: listener.Connection, request: Command) -> Text {
       sleep_until(read_bench((bench, _) => bench.busy_until()))
       "ok"
     }
-    :result(number) => reply.totals(read_bench((bench, now) => bench.finished_count(number, now)))
+    :result(number) => reply.totals(measure(edit connection, number))
   }
+}
+
+// A long, bright count takes seconds to work out, so that's done on another core.
+fn measure(edit connection: listener.Connection, number: Size) -> Measurement {
+  count = read_bench((bench, now) => bench.finished_count(number, now))
+  connection.flush()
+  cores.compute(() => measurement.measure(count)) else fail listener.EndReason.aborted
 }
 
 // Sleeps in short steps, because a shutdown doesn't interrupt a sleep.

@@ -1,6 +1,7 @@
 // One optical table. Its rules are given the time, and use no ports.
 import ./channel { Channel }
-import ./count { Count, Length, Seed, Settings }
+import ./correlator { Window }
+import ./count { Count, Delay, Length, Seed, Settings }
 import ./optics { Optics, Rate, StillTooBright }
 import ./polarizer { Angle, Polarizer }
 
@@ -41,6 +42,8 @@ pub type Adjustment =
   | source(Rate)
   | light(Channel, Rate)
   | restart(Channel)
+  | delay(Channel, Delay)
+  | window(Window)
   | seed(Seed)
 
 pub fn Bench.new() -> Bench { Bench { optics: Optics() } }
@@ -67,6 +70,8 @@ pub fn Bench.adjust(edit self, adjustment: Adjustment, now: MonotonicTime) fails
     :source(rate) => @optics.set_pair_rate(rate)
     :light(channel, rate) => @optics.set_stray_light(channel, rate)
     :restart(channel) => @optics.restart(channel)
+    :delay(channel, delay) => @settings.delays.at(channel) = delay
+    :window(window) => @settings.window = window
     :seed(seed) => {
       @settings.seed = seed
       @settings.counts_since_seed = 0

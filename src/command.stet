@@ -1,7 +1,9 @@
 // Turns a line into a command. Every number's range is checked here, as it comes in.
 import ./bench { Adjustment }
 import ./channel { Channel }
-import ./count { Length, Seconds, Seed }
+import ./correlator { Window }
+import ./count { Delay, Length, Seconds, Seed }
+import ./detector { Nanoseconds }
 import ./optics { Rate }
 import ./polarizer { Angle, Degrees }
 
@@ -13,6 +15,8 @@ pub table Verb | usage: Str {
   source       | "source PAIRS_PER_SECOND (0 to 1000000000)"
   light        | "light a|b PHOTONS_PER_SECOND (0 to 1000000000)"
   restart      | "restart a|b"
+  delay        | "delay a|b NANOSECONDS (-1000 to 1000, in steps of 0.1)"
+  window       | "window NANOSECONDS (0 to 500, in steps of 0.1)"
   seed         | "seed NUMBER (0 to 9223372036854775807)"
   count        | "count SECONDS (0.001 to 60)"
   wait         | "wait"
@@ -47,6 +51,9 @@ fn parse_adjustment(verb: Verb, arguments: [Str]) -> Adjustment? {
     (:light, [channel, rate]) =>
       :light(try Channel.from_name(channel), try Rate.of(try rate.to_int()))
     (:restart, [channel]) => :restart(try Channel.from_name(channel))
+    (:delay, [channel, delay]) =>
+      :delay(try Channel.from_name(channel), try Delay.of(try Nanoseconds.read(delay)))
+    (:window, [window]) => :window(try Window.of(try Nanoseconds.read(window)))
     (:seed, [seed]) => :seed(try Seed.of(try seed.to_int()))
     else => none
   }
@@ -58,6 +65,8 @@ expect parse("rotate a 0.001") fails :bad_arguments(:rotate)
 expect parse("rotate c 0") fails :bad_arguments(:rotate)
 expect parse("source -1") fails :bad_arguments(:source)
 expect parse("light a 1000000001") fails :bad_arguments(:light)
+expect parse("delay b -1000.1") fails :bad_arguments(:delay)
+expect parse("window -0.1") fails :bad_arguments(:window)
 expect parse("count 0") fails :bad_arguments(:count)
 expect parse("count 60.001") fails :bad_arguments(:count)
 expect parse("status now") fails :bad_arguments(:status)

@@ -1,5 +1,7 @@
 // A timed count: when it ran, and what happened on the bench meanwhile.
 import ./channel { Both }
+import ./correlator { Window }
+import ./detector { Nanoseconds }
 import ./optics { Optics }
 import ./polarizer { Angle }
 
@@ -11,8 +13,16 @@ pub const slice_ms = 10
 
 pub type Seed = Int where it >= 0
 
+// What's added to a channel's times before they're matched.
+pub type Delay = Nanoseconds where -1000 <= it <= 1000
+
 // A count keeps the settings that it started with.
-pub data Settings { seed: Seed = 1, counts_since_seed: Size = 0 }
+pub data Settings {
+  seed: Seed = 1,
+  counts_since_seed: Size = 0,
+  window: Window = 20,
+  delays: Both<Delay> = Both { a: 0, b: 0 },
+}
 
 // The optics from a slice's start until the next phase.
 data Phase { from_ms: Int, optics: Optics }

@@ -101,6 +101,35 @@ test "a seed repeats its series of counts, whenever they are taken" with scenari
   })
 }
 
+// Measures how well the polarizations agree at these angles, from -1 to 1.
+fn correlation(a: F64, b: F64) -> F64 {
+  var agreement = 0, total = 0
+  for (turn_a, turn_b, sign) in [(0.0, 0.0, 1), (0.0, 90.0, -1), (90.0, 90.0, 1), (90.0, 0.0, -1)] {
+    expect ask("ada", "rotate a {a + turn_a}") == "ok"
+    expect ask("ada", "rotate b {b + turn_b}") == "ok"
+    expect ask("ada", "wait") == "ok"
+    result = measure("ada", "2")
+    expect field(result, "valid") == "yes"
+    pairs = field(result, "pairs").to_int() else panic("pairs is a number")
+    agreement += sign * pairs
+    total += pairs
+  }
+
+  F64(agreement) / F64(total)
+}
+
+test "a Bell test beats the classical limit of 2" with scenarios {
+  with_server(() => {
+    expect ask("ada", "delay a 7.3") == "ok"
+    expect ask("ada", "window 1") == "ok"
+    s = correlation(0.0, 22.5)
+      - correlation(0.0, 67.5)
+      + correlation(45.0, 22.5)
+      + correlation(45.0, 67.5)
+    expect (s - 0.97 * 8.0.sqrt()).abs() < 0.05
+  })
+}
+
 test "a count is invalid if another client turns a polarizer during it" with scenarios {
   with_server(() => {
     expect ask("ada", "count 2") == "ok count=1"

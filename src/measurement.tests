@@ -1,6 +1,9 @@
 // These compare the simulation with the textbook's formulas, using the figures in README.md.
 import ./bench { Adjustment, Bench }
+import ./channel { Both }
 import ./count { Length }
+import ./detector { Nanoseconds }
+import ./polarizer { Angle }
 
 // Makes the adjustments, lets the polarizers stop, and takes a count.
 fn measure_after(adjustments: [Adjustment], length: Length) -> Measurement {
@@ -27,27 +30,88 @@ fn is_about(counted: Int, expected: F64) -> Bool {
 }
 
 test "the totals don't depend on the angles" {
-  singles = measure_after([:rotate(:a, each(0, 45, 90))], 2).singles
+  singles = measure_after([:rotate(:a, each(0, 45, 90))], 2).correlator.singles
   expect is_about(singles.a, 2.0 * (10_000.0 * 0.6 + 300.0))
   expect is_about(singles.b, 2.0 * (10_000.0 * 0.55 + 450.0))
 }
 
 test "with the source off, there are only dark counts and stray light" {
-  singles = measure_after([:source(0), :light(:b, 1000)], 10).singles
+  singles = measure_after([:source(0), :light(:b, 1000)], 10).correlator.singles
   expect is_about(singles.a, 3000.0) and is_about(singles.b, 10_000.0)
 }
 
 test "dead time costs a bright detector 3% of its counts" {
   // The count's length isn't a whole number of slices.
-  singles = measure_after([:source(0), :light(:a, 1_000_000)], 0.205).singles
+  singles = measure_after([:source(0), :light(:a, 1_000_000)], 0.205).correlator.singles
   expect is_about(singles.a, 0.205 * 600_300.0 / (1.0 + 600_300.0 * 50e-9))
 }
 
 test "a detector counts nothing from the time that it trips" {
-  singles = measure_with_change([], 2, :light(:a, 5_000_000)).singles
+  singles = measure_with_change([], 2, :light(:a, 5_000_000)).correlator.singles
   expect is_about(singles.a, 6300.0) and is_about(singles.b, 2.0 * 5950.0)
 
-  expect measure_after([:light(:a, 5_000_000)], 1).singles.a == 0
-  expect measure_after([:light(:b, 5_000_000)], 1).singles.b == 0
-  expect measure_after([:source(1_000_000_000)], 1).singles == Both { a: 0, b: 0 }
+  expect measure_after([:light(:a, 5_000_000)], 1).correlator.singles.a == 0
+  expect measure_after([:light(:b, 5_000_000)], 1).correlator.singles.b == 0
+  expect measure_after([:source(1_000_000_000)], 1).correlator.singles == Both { a: 0, b: 0 }
+}
+
+fn pairs_after(adjustments: [Adjustment], length: Length) -> Int {
+  measure_after(adjustments, length).correlator.pair_count
+}
+
+test "pairs follow the angle between the polarizers" {
+  (a, b) = each((0, 0), (0, 30), (10, 55), (45, -45), (-170, 10))
+  apart = F64(a - b).to_radians()
+  true_pairs = 20_000.0 * 0.6 * 0.55 * (0.97 * apart.cos().powi(2) / 2.0 + 0.03 / 4.0)
+  accidentals = 6300.0 * 5950.0 * 40.1e-9
+  counted = pairs_after([:rotate(:a, Angle.units(100 * a)), :rotate(:b, Angle.units(100 * b))], 5)
+  expect is_about(counted, 5.0 * (true_pairs + accidentals))
+}
+
+test "a narrow window finds the pairs only if the delays make up for the cable" {
+  expect pairs_after([:window(1)], 1) < 5
+  delay = each(Adjustment.delay(:a, 7.3), Adjustment.delay(:b, -7.3))
+  expect is_about(pairs_after([:window(1), delay], 1), 3250.0)
+}
+
+test "stray light alone makes accidental pairs" {
+  counted = pairs_after([:source(0), :light(:a, 100_000), :light(:b, 100_000), :window(50)], 5)
+  expect is_about(counted, 5.0 * 60_300.0 * 55_450.0 * 100.1e-9)
+}
+
+test "a count keeps the window, delays and seed that it started with" {
+  change = each(Adjustment.window(0), Adjustment.delay(:a, 900), Adjustment.seed(5))
+  expect measure_with_change([], 1, change).correlator.pair_count == pairs_after([], 1)
+}
+
+test "pairs that span two slices aren't lost" {
+  (delay_a, delay_b) = each((-1000, -1000), (-1000, -600), (400, 0), (1000, 1000))
+  measured = measure_after(
+    [
+      :source(2_000_000),
+      :window(500),
+      :delay(:a, Nanoseconds.units(10 * delay_a)),
+      :delay(:b, Nanoseconds.units(10 * delay_b)),
+    ],
+    0.2,
+  )
+
+  // The plain way is to generate every detection first, and then walk along both lists.
+  rates = photons.rates_at(measured.count.optics_at(0), measured.count.started)
+  var stream = PhotonStream(random.new(1)), a = List<Int>(), b = List<Int>()
+  for slice in 0..20 {
+    stream.run(rates, slice * 100_000_000, (slice + 1) * 100_000_000, (channel, time) => {
+      if channel == :a { a.push(time + 10 * delay_a) } else { b.push(time + 10 * delay_b) }
+    })
+  }
+
+  var i = 0, j = 0, pairs = 0
+  while i < a.size and j < b.size {
+    apart = b[j] - a[i]
+    if apart.abs() <= 5000 { pairs += 1 }
+    if apart >= -5000 { i += 1 }
+    if apart <= 5000 { j += 1 }
+  }
+
+  expect measured.correlator.pair_count == pairs
 }

@@ -3,18 +3,19 @@
 import ./bench { Bench, CountError }
 import ./channel { Channel }
 import ./command { ParseError, Verb }
-import ./count { Count }
+import ./count { Count, Settings }
 import ./measurement { Measurement }
 import ./optics { StillTooBright }
 
 pub fn status(bench: Bench, now: MonotonicTime) -> Text {
   is_counting = bench.latest_count is some(count) and count.is_running(now)
   var line = "ok count={bench.latest_count?.number else 0} counting={yes_or_no(is_counting)}"
-  line += " seed={bench.settings.seed} source={bench.optics.pair_rate}"
+  line += " seed={bench.settings.seed} source={bench.optics.pair_rate} window={bench.settings.window}"
   for channel in Channel.all {
     arm = bench.optics.arms.at(channel)
     line += " angle_{channel}={arm.polarizer.angle_at(now)}"
     line += " moving_{channel}={yes_or_no(arm.polarizer.is_moving(now))}"
+    line += " delay_{channel}={bench.settings.delays.at(channel)}"
     line += " light_{channel}={arm.stray_light}"
     line += " tripped_{channel}={yes_or_no(arm.is_tripped)}"
   }
@@ -23,10 +24,13 @@ pub fn status(bench: Bench, now: MonotonicTime) -> Text {
 }
 
 pub fn totals(measurement: Measurement) -> Text {
-  Measurement { count, singles } = measurement
+  Measurement { count, correlator } = measurement
+  Settings { window, delays, .. } = count.settings
   var line = heading(count)
   line += " seconds={count.length} angle_a={count.angles.a} angle_b={count.angles.b}"
-  line += " singles_a={singles.a} singles_b={singles.b}"
+  line += " delay_a={delays.a} delay_b={delays.b} window={window}"
+  line += " singles_a={correlator.singles.a} singles_b={correlator.singles.b}"
+  line += " pairs={correlator.pair_count}"
   line
 }
 

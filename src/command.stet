@@ -4,10 +4,17 @@ import ./channel { Channel }
 import ./correlator { Window }
 import ./count { Delay, Length, Seconds, Seed }
 import ./detector { Nanoseconds }
+import ./histogram { Axis, BinCount, Start, Width }
 import ./optics { Rate }
 import ./polarizer { Angle, Degrees }
 
-pub type Command = status | adjust(Adjustment) | count(Length) | wait | result(number: Size)
+pub type Command =
+  | status
+  | adjust(Adjustment)
+  | count(Length)
+  | wait
+  | result(number: Size)
+  | histogram(number: Size, axis: Axis)
 
 pub table Verb | usage: Str {
   status       | "status"
@@ -21,6 +28,7 @@ pub table Verb | usage: Str {
   count        | "count SECONDS (0.001 to 60)"
   wait         | "wait"
   result       | "result COUNT"
+  histogram    | "histogram COUNT START_NS (-500 to 500) WIDTH_NS (0.1 to 2000) BINS (1 to 10001)"
 }
 
 pub type ParseError = unknown_command | bad_arguments(Verb)
@@ -39,6 +47,15 @@ fn parse_arguments(verb: Verb, arguments: [Str]) -> Command? {
     (:count, [length]) => :count(try Length.of(try Seconds.read(length)))
     (:wait, []) => :wait
     (:result, [number]) => :result(try Size.of(try number.to_int()))
+    (:histogram, [number, start, width, bin_count]) => {
+      axis = Axis {
+        start: try Start.of(try Nanoseconds.read(start)),
+        width: try Width.of(try Nanoseconds.read(width)),
+        bin_count: try BinCount.of(try bin_count.to_int()),
+      }
+
+      :histogram(try Size.of(try number.to_int()), axis)
+    }
     else => :adjust(try parse_adjustment(verb, arguments))
   }
 }
@@ -69,5 +86,7 @@ expect parse("delay b -1000.1") fails :bad_arguments(:delay)
 expect parse("window -0.1") fails :bad_arguments(:window)
 expect parse("count 0") fails :bad_arguments(:count)
 expect parse("count 60.001") fails :bad_arguments(:count)
+expect parse("histogram 1 0 0 10") fails :bad_arguments(:histogram)
+expect parse("histogram 1 0 1 10002") fails :bad_arguments(:histogram)
 expect parse("status now") fails :bad_arguments(:status)
 expect parse("spin a 0") fails :unknown_command

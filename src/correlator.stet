@@ -9,13 +9,14 @@ import ./detector { Nanoseconds }
 // The furthest apart that a pair's detections may be.
 pub type Window = Nanoseconds where 0 <= it <= 500
 
-// The positions of a pair's two detections, each among all of its channel's.
-data Match { a: Int, b: Int }
+// The positions of a pair's two detections, each among all of its channel's, and b's time less a's.
+data Match { a: Int, b: Int, delay: Int }
 
 pub type Correlator {
   pub readonly window: Window,
   pub readonly singles: Both<Size> = Both { a: 0, b: 0 },
   pub readonly pair_count: Size = 0,
+  by_delay: List<Size>,  // how many pairs have each delay, in ticks from minus the window
 
   // The latest detections of one channel. If both had some waiting, the earliest could be settled.
   waiting: Deque<Int> = Deque(),
@@ -29,6 +30,10 @@ pub type Correlator {
   // The totals are those of the history.
   claim @singles.a == @times_a.size and @singles.b == @times_b.size
   claim @pair_count == @matches.size
+  claim @by_delay.size == 2 * @window.units + 1
+  claim every at in 0..@by_delay.size {
+    @by_delay[at] == @matches.count(pair => pair.delay == at - @window.units)
+  }
 
   // No detection is in two pairs.
   claim every later in 0..@matches.size {
@@ -41,7 +46,8 @@ pub type Correlator {
   claim every pair in @matches {
     0 <= pair.a < @settled(:a)
       and 0 <= pair.b < @settled(:b)
-      and (@times_b[pair.b] - @times_a[pair.a]).abs() <= @window.units
+      and pair.delay == @times_b[pair.b] - @times_a[pair.a]
+      and pair.delay.abs() <= @window.units
   }
 
   // There are never more pairs than either channel has detections.
@@ -60,7 +66,9 @@ spec fn Correlator.settled(self, channel: Channel) -> Int {
   @singles.at(channel) - if channel == @waiting_channel { @waiting.size } else { 0 }
 }
 
-pub fn Correlator.new(window: Window) -> Correlator { Correlator { window } }
+pub fn Correlator.new(window: Window) -> Correlator {
+  Correlator { window, by_delay: List.filled(2 * window.units + 1, 0) }
+}
 
 pub fn Correlator.add(edit self, channel: Channel, time: Int) {
   claim @times_a == old @times_a + if channel == :a { [time] } else { [] }
@@ -72,7 +80,9 @@ pub fn Correlator.add(edit self, channel: Channel, time: Int) {
   if channel == @waiting_channel {
     @waiting.push_back(time)
   } else if @waiting[0] - time <= @window.units {
-    @matches = proof_only(@matches + [Match { a: @settled(:a), b: @settled(:b) }])
+    delay = if channel == :b { time - @waiting[0] } else { @waiting[0] - time }
+    @matches = proof_only(@matches + [Match { a: @settled(:a), b: @settled(:b), delay }])
+    @by_delay[delay + @window.units] += 1
     @waiting.pop_front()
     @pair_count += 1
   }
@@ -91,4 +101,31 @@ pub fn Correlator.skip_to(edit self, time: Int) {
   while @waiting.first() is some(earliest) and time - earliest > @window.units {
     @waiting.pop_front()
   }
+}
+
+pub spec fn Correlator.matches_between(self, from: Int, until: Int) -> Int {
+  @matches.count(pair => from <= pair.delay < until)
+}
+
+pub proof fn Correlator.ranges_add_up(self, from: Int, middle: Int, until: Int) {
+  require from <= middle <= until
+
+  claim @matches_between(from, until)
+    == @matches_between(from, middle) + @matches_between(middle, until)
+}
+
+// Returns how many pairs have a delay of at least `from` ticks and less than `until`.
+pub fn Correlator.pairs_between(self, from: Int, until: Int) -> Size {
+  claim result == @matches_between(from, until)
+
+  window = @window.units
+  first = max(from, -window)
+  var total: Size = 0
+  for delay in first..min(until, window + 1) {
+    invariant total == @matches_between(first, delay)
+
+    total += @by_delay[delay + window]
+  }
+
+  total
 }

@@ -20,6 +20,10 @@ fn field(reply: Str, name: Str) -> Text {
   word.trim_prefix("{name}=")
 }
 
+fn number_in(reply: Str, name: Str) -> Int {
+  field(reply, name).to_int() else panic("{name} isn't a number in: {reply}")
+}
+
 // Takes a count from start to finish, and returns its result.
 fn measure(connection: Str, seconds: Str) -> Text {
   number = field(ask(connection, "count {seconds}"), "count")
@@ -101,6 +105,27 @@ test "a seed repeats its series of counts, whenever they are taken" with scenari
   })
 }
 
+fn bins_in(reply: Str) -> List<Int> {
+  field(reply, "bins").split(',').map(bin => bin.to_int() else panic("a bad bin in: {reply}"))
+}
+
+test "a histogram shows the cable's delay, and its bins total the pairs included" with scenarios {
+  with_server(() => {
+    expect ask("ada", "light a 100000") == "ok"
+    pairs = number_in(measure("ada", "1"), "pairs")
+    whole = ask("ada", "histogram 1 -20 1 41")
+    expect whole.starts_with("ok count=1 valid=yes moved=no tripped=no start=-20.0 width=1.0")
+    expect bins_in(whole).sum() == pairs and number_in(whole, "included") == pairs
+    expect bins_in(whole).find_max_by(bin => bin) == 27  // from 7 ns to 8 ns
+
+    part = ask("max", "histogram 1 7 1 2")
+    expect bins_in(part) == bins_in(whole)[27..29]
+    expect number_in(part, "included") == bins_in(part).sum()
+    expect number_in(part, "below") == bins_in(whole)[..27].sum()
+    expect number_in(part, "above") == bins_in(whole)[29..].sum()
+  })
+}
+
 // Measures how well the polarizations agree at these angles, from -1 to 1.
 fn correlation(a: F64, b: F64) -> F64 {
   var agreement = 0, total = 0
@@ -110,7 +135,7 @@ fn correlation(a: F64, b: F64) -> F64 {
     expect ask("ada", "wait") == "ok"
     result = measure("ada", "2")
     expect field(result, "valid") == "yes"
-    pairs = field(result, "pairs").to_int() else panic("pairs is a number")
+    pairs = number_in(result, "pairs")
     agreement += sign * pairs
     total += pairs
   }
@@ -136,6 +161,7 @@ test "a count is invalid if another client turns a polarizer during it" with sce
     expect ask("max", "rotate a 1") == "ok"
     expect ask("ada", "wait") == "ok"
     expect ask("ada", "result 1").starts_with("ok count=1 valid=no moved=yes tripped=no")
+    expect field(ask("ada", "histogram 1 0 1 1"), "valid") == "no"
   })
 }
 

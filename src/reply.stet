@@ -4,6 +4,7 @@ import ./bench { Bench, CountError }
 import ./channel { Channel }
 import ./command { ParseError, Verb }
 import ./count { Count, Settings }
+import ./histogram { Axis, Histogram }
 import ./measurement { Measurement }
 import ./optics { StillTooBright }
 
@@ -31,6 +32,14 @@ pub fn totals(measurement: Measurement) -> Text {
   line += " delay_a={delays.a} delay_b={delays.b} window={window}"
   line += " singles_a={correlator.singles.a} singles_b={correlator.singles.b}"
   line += " pairs={correlator.pair_count}"
+  line
+}
+
+pub fn delay_histogram(measurement: Measurement, axis: Axis) -> Text {
+  Histogram { bins, included, below, above } = Histogram.of(measurement.correlator, axis)
+  var line = heading(measurement.count)
+  line += " start={axis.start} width={axis.width} included={included} below={below} above={above}"
+  line += " bins={bins.map(pairs => "{pairs}").join(",")}"
   line
 }
 

@@ -20,10 +20,12 @@ pub const options: listener.Options = listener.Options {
   evict_when_full: :any_idle,
   shutdown_timeout: 4s,
   files_per_connection: 0,
+  memory_per_connection: 512 << 10,
   limits: tasks.Limits { cpu: :per_slice(10s), memory: 16 << 20 },
 }
 
 pub fn handle_connection(edit connection: listener.Connection) {
+  var cache: Measurement? = none
   loop {
     connection.mark_idle()  // A shutdown doesn't wait for a connection that is between requests.
     line = connection.read_line(max_line_size)
@@ -37,7 +39,7 @@ pub fn handle_connection(edit connection: listener.Connection) {
       continue
     }
 
-    answer = run(edit connection, request) catch error {
+    answer = run(edit connection, edit cache, request) catch error {
       match error {
         StillTooBright(refusal) => reply.too_bright(refusal)
         CountError(refusal) => reply.count_error(refusal)
@@ -49,7 +51,7 @@ pub fn handle_connection(edit connection: listener.Connection) {
   }
 }
 
-fn run(edit connection: listener.Connection, request: Command) -> Text {
+fn run(edit connection: listener.Connection, edit cache: Measurement?, request: Command) -> Text {
   match request {
     :status => read_bench(reply.status)
     :adjust(adjustment) => {
@@ -62,15 +64,26 @@ fn run(edit connection: listener.Connection, request: Command) -> Text {
       sleep_until(read_bench((bench, _) => bench.busy_until()))
       "ok"
     }
-    :result(number) => reply.totals(measure(edit connection, number))
+    :result(number) => reply.totals(measure(edit connection, edit cache, number))
+    :histogram(number, axis) =>
+      reply.delay_histogram(measure(edit connection, edit cache, number), axis)
   }
 }
 
-// A long, bright count takes seconds to work out, so that's done on another core.
-fn measure(edit connection: listener.Connection, number: Size) -> Measurement {
+// A long, bright count takes seconds to work out, so that's done on another core, and a connection
+// keeps the last one that it asked about.
+fn measure(
+  edit connection: listener.Connection,
+  edit cache: Measurement?,
+  number: Size,
+) -> Measurement {
   count = read_bench((bench, now) => bench.finished_count(number, now))
+  if cache is some(known) and known.count == count { return known }
+
   connection.flush()
-  cores.compute(() => measurement.measure(count)) else fail listener.EndReason.aborted
+  fresh = cores.compute(() => measurement.measure(count)) else fail listener.EndReason.aborted
+  cache = fresh
+  fresh
 }
 
 // Sleeps in short steps, because a shutdown doesn't interrupt a sleep.

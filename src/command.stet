@@ -14,6 +14,7 @@ pub type Command =
   | count(Length)
   | wait
   | result(number: Size)
+  | pairs(number: Size)
   | histogram(number: Size, axis: Axis)
 
 pub table Verb | usage: Str {
@@ -28,6 +29,7 @@ pub table Verb | usage: Str {
   count        | "count SECONDS (0.001 to 60)"
   wait         | "wait"
   result       | "result COUNT"
+  pairs        | "pairs COUNT"
   histogram    | "histogram COUNT START_NS (-500 to 500) WIDTH_NS (0.1 to 2000) BINS (1 to 10001)"
 }
 
@@ -47,6 +49,7 @@ fn parse_arguments(verb: Verb, arguments: [Str]) -> Command? {
     (:count, [length]) => :count(try Length.of(try Seconds.read(length)))
     (:wait, []) => :wait
     (:result, [number]) => :result(try Size.of(try number.to_int()))
+    (:pairs, [number]) => :pairs(try Size.of(try number.to_int()))
     (:histogram, [number, start, width, bin_count]) => {
       axis = Axis {
         start: try Start.of(try Nanoseconds.read(start)),

@@ -9,6 +9,9 @@ import ./detector { Nanoseconds }
 // The furthest apart that a pair's detections may be.
 pub type Window = Nanoseconds where 0 <= it <= 500
 
+// A count can have millions of pairs, so only this many keep their times.
+const max_listed = 1000
+
 // The positions of a pair's two detections, each among all of its channel's, and b's time less a's.
 data Match { a: Int, b: Int, delay: Int }
 
@@ -16,6 +19,7 @@ pub type Correlator {
   pub readonly window: Window,
   pub readonly singles: Both<Size> = Both { a: 0, b: 0 },
   pub readonly pair_count: Size = 0,
+  pub readonly first_pairs: List<Both<Int>> = [],
   by_delay: List<Size>,  // how many pairs have each delay, in ticks from minus the window
 
   // The latest detections of one channel. If both had some waiting, the earliest could be settled.
@@ -50,6 +54,12 @@ pub type Correlator {
       and pair.delay.abs() <= @window.units
   }
 
+  // The pairs that are listed are the first ones that were counted.
+  claim @first_pairs.size == min(@matches.size, 1000)
+  claim every at, pair in @first_pairs {
+    pair.a == @times_a[@matches[at].a] and pair.b == @times_b[@matches[at].b]
+  }
+
   // There are never more pairs than either channel has detections.
   claim @pair_count <= @settled(:a) and @pair_count <= @settled(:b)
 
@@ -80,9 +90,12 @@ pub fn Correlator.add(edit self, channel: Channel, time: Int) {
   if channel == @waiting_channel {
     @waiting.push_back(time)
   } else if @waiting[0] - time <= @window.units {
-    delay = if channel == :b { time - @waiting[0] } else { @waiting[0] - time }
+    var pair = Both { a: @waiting[0], b: @waiting[0] }
+    pair.at(channel) = time
+    delay = pair.b - pair.a
     @matches = proof_only(@matches + [Match { a: @settled(:a), b: @settled(:b), delay }])
     @by_delay[delay + @window.units] += 1
+    if @first_pairs.size < max_listed { @first_pairs.push(pair) }
     @waiting.pop_front()
     @pair_count += 1
   }

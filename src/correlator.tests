@@ -12,6 +12,9 @@ expect correlate(1, [(:a, 100), (:b, each(89, 111))]).pair_count == 0
 expect correlate(1, [(:a, 100), (:b, 101), (:a, 102)]).pair_count == 1
 expect correlate(1, [(:a, 100), (:a, 101)]).pair_count == 0
 
+// It goes to the earlier partner, even if the later one is nearer.
+expect correlate(1, [(:b, 92), (:b, 99), (:a, 100)]).first_pairs == [Both { a: 100, b: 92 }]
+
 test "a silent channel doesn't make the other's detections pile up" {
   var correlator = correlate(1, [(:a, 0), (:a, 89), (:a, 90)])
   correlator.skip_to(100)

@@ -126,6 +126,49 @@ test "a histogram shows the cable's delay, and its bins total the pairs included
   })
 }
 
+// Returns the times of each pair in a reply to `pairs`, in tenths of a nanosecond.
+fn pairs_in(reply: Str) -> List<(Int, Int)> {
+  field(reply, "times").split(',').map(pair => {
+    [a, b] = pair.replace(".", "").split(':').filter_map(time => time.to_int())
+      else panic("a bad pair: {pair}")
+    (a, b)
+  })
+}
+
+test "in a crowded window, the pairs share no detection and agree with the histogram"
+    with scenarios {
+  with_server(() => {
+    for line in ["source 2000000", "window 500", "delay b -250"] { expect ask("ada", line) == "ok" }
+    total = number_in(measure("ada", "0.002"), "pairs")
+    pairs = pairs_in(ask("ada", "pairs 1"))
+    expect pairs.size == total and total > 500
+    expect Set.of(pairs.map(((a, _)) => a)).size == total
+    expect Set.of(pairs.map(((_, b)) => b)).size == total
+
+    var bins = List.filled(11, 0)
+    for (a, b) in pairs {
+      expect (b - a).abs() <= 5000
+      bins[(b - a + 5000) / 1000] += 1
+    }
+
+    expect bins_in(ask("ada", "histogram 1 -500 100 11")) == bins
+  })
+}
+
+test "a list of pairs stops at a thousand, and may be empty" with scenarios {
+  with_server(() => {
+    total = number_in(measure("ada", "1"), "pairs")
+    reply = ask("ada", "pairs 1")
+    expect number_in(reply, "pairs") == total
+    expect number_in(reply, "listed") == 1000 and pairs_in(reply).size == 1000
+
+    expect ask("ada", "source 0") == "ok"
+    _ = measure("ada", "0.001")
+    expect ask("ada", "pairs 2")
+      == "ok count=2 valid=yes moved=no tripped=no pairs=0 listed=0 times="
+  })
+}
+
 // Measures how well the polarizations agree at these angles, from -1 to 1.
 fn correlation(a: F64, b: F64) -> F64 {
   var agreement = 0, total = 0

@@ -4,6 +4,7 @@ import ./bench { Bench, CountError }
 import ./channel { Channel }
 import ./command { ParseError, Verb }
 import ./count { Count, Settings }
+import ./detector { Nanoseconds }
 import ./histogram { Axis, Histogram }
 import ./measurement { Measurement }
 import ./optics { StillTooBright }
@@ -32,6 +33,14 @@ pub fn totals(measurement: Measurement) -> Text {
   line += " delay_a={delays.a} delay_b={delays.b} window={window}"
   line += " singles_a={correlator.singles.a} singles_b={correlator.singles.b}"
   line += " pairs={correlator.pair_count}"
+  line
+}
+
+pub fn first_pairs(measurement: Measurement) -> Text {
+  pairs = measurement.correlator.first_pairs
+  times = pairs.map(pair => "{Nanoseconds.units(pair.a)}:{Nanoseconds.units(pair.b)}")
+  var line = heading(measurement.count)
+  line += " pairs={measurement.correlator.pair_count} listed={pairs.size} times={times.join(",")}"
   line
 }
 

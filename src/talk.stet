@@ -65,6 +65,7 @@ fn run(edit connection: listener.Connection, edit cache: Measurement?, request: 
       "ok"
     }
     :result(number) => reply.totals(measure(edit connection, edit cache, number))
+    :pairs(number) => reply.first_pairs(measure(edit connection, edit cache, number))
     :histogram(number, axis) =>
       reply.delay_histogram(measure(edit connection, edit cache, number), axis)
   }

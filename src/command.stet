@@ -7,9 +7,11 @@ import ./detector { Nanoseconds }
 import ./histogram { Axis, BinCount, Start, Width }
 import ./optics { Rate }
 import ./polarizer { Angle, Degrees }
+import ./state { BenchName }
 
 pub type Command =
   | status
+  | bench(BenchName)
   | adjust(Adjustment)
   | count(Length)
   | wait
@@ -19,6 +21,7 @@ pub type Command =
 
 pub table Verb | usage: Str {
   status       | "status"
+  bench        | "bench NAME (up to 32 of a-z, 0-9, - and _)"
   rotate       | "rotate a|b DEGREES (-360 to 360, in steps of 0.01)"
   source       | "source PAIRS_PER_SECOND (0 to 1000000000)"
   light        | "light a|b PHOTONS_PER_SECOND (0 to 1000000000)"
@@ -46,6 +49,7 @@ pub fn parse(line: [u8]) -> Command fails ParseError {
 fn parse_arguments(verb: Verb, arguments: [Str]) -> Command? {
   match (verb, arguments) {
     (:status, []) => :status
+    (:bench, [name]) => :bench(try BenchName.of(name))
     (:count, [length]) => :count(try Length.of(try Seconds.read(length)))
     (:wait, []) => :wait
     (:result, [number]) => :result(try Size.of(try number.to_int()))
@@ -91,5 +95,6 @@ expect parse("count 0") fails :bad_arguments(:count)
 expect parse("count 60.001") fails :bad_arguments(:count)
 expect parse("histogram 1 0 0 10") fails :bad_arguments(:histogram)
 expect parse("histogram 1 0 1 10002") fails :bad_arguments(:histogram)
+expect parse("bench Jürgen") fails :bad_arguments(:bench)
 expect parse("status now") fails :bad_arguments(:status)
 expect parse("spin a 0") fails :unknown_command

@@ -1,7 +1,7 @@
 // These tests run the real main on a simulated network and clock, so a wait takes no time and a
 // race can be repeated.
 import tasks
-import server/scenarios { checkpoint, send_sigterm, wait, write_bytes, write_bytes_until }
+import server/scenarios { checkpoint, close, send_sigterm, wait, write_bytes, write_bytes_until }
 
 fn with_server(scenario: fn()) {
   scenarios.run(main, settings: ["--listen", "127.0.0.1:8090"], scenario)
@@ -225,13 +225,47 @@ test "a count that races with a rotation is invalid, whichever comes first" with
   })
 }
 
+test "students at different benches don't disturb each other" with scenarios {
+  with_server(() => {
+    expect ask("ada", "bench ada") == "ok"
+    expect ask("ada", "count 1") == "ok count=1"
+    for line in ["light a 5000000", "rotate a 10"] { expect ask("max", line) == "ok" }
+    expect field(measure("max", "1"), "valid") == "no"
+    expect field(ask("ada", "result 1"), "valid") == "yes"
+
+    // Both counts have the number 1, and Max has just looked at his own.
+    expect ask("max", "bench ada") == "ok"
+    expect ask("max", "result 1") == ask("ada", "result 1")
+  })
+}
+
+test "reconnecting doesn't clear a trip" with scenarios {
+  with_server(() => {
+    for line in ["bench ada", "light a 5000000"] { expect ask("ada", line) == "ok" }
+    close("ada")
+    expect field(ask("ada", "status"), "bench") == "main"
+    expect ask("ada", "bench ada") == "ok"
+    expect field(ask("ada", "status"), "tripped_a") == "yes"
+  })
+}
+
+test "a client that finds the lab full stays at its bench" with scenarios {
+  with_server(() => {
+    lines = List.filled_by(999, i => "bench b{i}\n").join("")
+    replies = write_bytes_until("ada", lines, 5s, so_far => so_far.bytes().size >= 3 * 999)
+    expect replies.bytes() == "ok\n".repeat(999)
+    expect ask("max", "bench max") == "err lab_full there is no room for another bench"
+    expect field(ask("max", "status"), "bench") == "main"
+  })
+}
+
 test "bad arguments get the usage, and an unknown command closes the connection" with scenarios {
   with_server(() => {
     expect ask("ada", "rotate a") == "err usage rotate a|b DEGREES (-360 to 360, in steps of 0.01)"
     expect ask("ada", "\r\nrotate a 0\r") == "ok"
 
     reply = write_bytes("ada", "spin\nrotate a 90\n", 1s)
-    expect reply.bytes().starts_with("err unknown the commands are status, rotate")
+    expect reply.bytes().starts_with("err unknown the commands are status, bench, rotate")
     expect reply.is_closed()
     expect field(ask("max", "status"), "angle_a") == "0.00"
   })

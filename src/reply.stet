@@ -9,9 +9,10 @@ import ./histogram { Axis, Histogram }
 import ./measurement { Measurement }
 import ./optics { StillTooBright }
 
-pub fn status(bench: Bench, now: MonotonicTime) -> Text {
+pub fn status(name: Str, bench: Bench, now: MonotonicTime) -> Text {
   is_counting = bench.latest_count is some(count) and count.is_running(now)
-  var line = "ok count={bench.latest_count?.number else 0} counting={yes_or_no(is_counting)}"
+  var line = "ok bench={name}"
+  line += " count={bench.latest_count?.number else 0} counting={yes_or_no(is_counting)}"
   line += " seed={bench.settings.seed} source={bench.optics.pair_rate} window={bench.settings.window}"
   for channel in Channel.all {
     arm = bench.optics.arms.at(channel)
@@ -76,6 +77,8 @@ pub fn parse_error(error: ParseError) -> Text {
 pub fn too_bright(refusal: StillTooBright) -> Text {
   "err too_bright over {optics.max_load} photons a second still reach detector {refusal.channel}"
 }
+
+pub const lab_full: Str = "err lab_full there is no room for another bench"
 
 fn yes_or_no(answer: Bool) -> Str {
   if answer { "yes" } else { "no" }

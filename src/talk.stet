@@ -9,7 +9,7 @@ import ./command { Command }
 import ./measurement { Measurement }
 import ./optics { StillTooBright }
 import ./reply
-import ./state { Shared }
+import ./state { BenchName, LabFull, Shared, main_bench }
 
 const max_line_size = 256
 
@@ -24,8 +24,11 @@ pub const options: listener.Options = listener.Options {
   limits: tasks.Limits { cpu: :per_slice(10s), memory: 16 << 20 },
 }
 
+// What a connection remembers between commands.
+type Session { bench_name: BenchName = main_bench, last_measured: Measurement? = none }
+
 pub fn handle_connection(edit connection: listener.Connection) {
-  var cache: Measurement? = none
+  var session = Session {}
   loop {
     connection.mark_idle()  // A shutdown doesn't wait for a connection that is between requests.
     line = connection.read_line(max_line_size)
@@ -39,10 +42,11 @@ pub fn handle_connection(edit connection: listener.Connection) {
       continue
     }
 
-    answer = run(edit connection, edit cache, request) catch error {
+    answer = session.run(edit connection, request) catch error {
       match error {
         StillTooBright(refusal) => reply.too_bright(refusal)
         CountError(refusal) => reply.count_error(refusal)
+        LabFull(_) => reply.lab_full
         listener.EndReason(reason) => fail reason
       }
     }
@@ -51,39 +55,44 @@ pub fn handle_connection(edit connection: listener.Connection) {
   }
 }
 
-fn run(edit connection: listener.Connection, edit cache: Measurement?, request: Command) -> Text {
+fn Session.run(edit self, edit connection: listener.Connection, request: Command) -> Text {
   match request {
-    :status => read_bench(reply.status)
+    :status => at_bench(@bench_name, (bench, now) => reply.status(@bench_name, bench, now))
+    :bench(name) => {
+      at_bench(name, (_, _) => {})
+      @bench_name = name
+      "ok"
+    }
     :adjust(adjustment) => {
-      change_bench((bench, now) => bench.adjust(adjustment, now))
+      at_bench(@bench_name, (bench, now) => bench.adjust(adjustment, now))
       "ok"
     }
-    :count(length) => "ok count={change_bench((bench, now) => bench.start_count(length, now))}"
+    :count(length) => {
+      number = at_bench(@bench_name, (bench, now) => bench.start_count(length, now))
+      "ok count={number}"
+    }
     :wait => {
+      deadline = at_bench(@bench_name, (bench, _) => bench.busy_until())
       connection.flush()
-      sleep_until(read_bench((bench, _) => bench.busy_until()))
+      sleep_until(deadline)
       "ok"
     }
-    :result(number) => reply.totals(measure(edit connection, edit cache, number))
-    :pairs(number) => reply.first_pairs(measure(edit connection, edit cache, number))
-    :histogram(number, axis) =>
-      reply.delay_histogram(measure(edit connection, edit cache, number), axis)
+    :result(number) => reply.totals(@measure(edit connection, number))
+    :pairs(number) => reply.first_pairs(@measure(edit connection, number))
+    :histogram(number, axis) => reply.delay_histogram(@measure(edit connection, number), axis)
   }
 }
 
 // A long, bright count takes seconds to work out, so that's done on another core, and a connection
-// keeps the last one that it asked about.
-fn measure(
-  edit connection: listener.Connection,
-  edit cache: Measurement?,
-  number: Size,
-) -> Measurement {
-  count = read_bench((bench, now) => bench.finished_count(number, now))
-  if cache is some(known) and known.count == count { return known }
+// keeps the last one that it asked about. Whole counts are compared, since each bench has its own
+// numbering.
+fn Session.measure(edit self, edit connection: listener.Connection, number: Size) -> Measurement {
+  count = at_bench(@bench_name, (bench, now) => bench.finished_count(number, now))
+  if @last_measured is some(known) and known.count == count { return known }
 
   connection.flush()
   fresh = cores.compute(() => measurement.measure(count)) else fail listener.EndReason.aborted
-  cache = fresh
+  @last_measured = fresh
   fresh
 }
 
@@ -96,14 +105,15 @@ fn sleep_until(deadline: MonotonicTime) fails listener.EndReason {
   }
 }
 
-fn read_bench<R: Owned, E>(look: pure fn(Bench, MonotonicTime) -> R fails E) -> R fails E {
-  now = Clock.monotonic()
-  shared_state.read(Shared, bench => look(bench, now))
-}
-
 // The clock is read inside the change, so a bench never sees time go backward.
-fn change_bench<R: Owned, E>(change: pure fn(edit Bench, MonotonicTime) -> R fails E) -> R fails E {
-  shared_state.change(Shared, (bench, _) => change(edit bench, Clock.monotonic()))
+fn at_bench<R: Owned, E>(
+  name: BenchName,
+  action: pure fn(edit Bench, MonotonicTime) -> R fails E,
+) -> R fails E | LabFull {
+  shared_state.change(Shared, (lab, _) => {
+    now = Clock.monotonic()
+    lab.use_bench(name, now, (edit bench) => action(edit bench, now))
+  })
 }
 
 // The listener calls this whenever a connection ends, unless handle_connection returned normally.

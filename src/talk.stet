@@ -21,7 +21,10 @@ pub const options: listener.Options = listener.Options {
   shutdown_timeout: 4s,
   files_per_connection: 0,
   memory_per_connection: 512 << 10,
-  limits: tasks.Limits { cpu: :per_slice(10s), memory: 16 << 20 },
+
+  // The longest, brightest count takes about 3 s to work out, and this leaves room for a slow
+  // machine.
+  limits: tasks.Limits { cpu: :per_slice(60s), memory: 16 << 20 },
 }
 
 // What a connection remembers between commands.

@@ -12,3 +12,14 @@
 4. Too much light turns a detector off, and it stays off until someone restarts it. Nobody can restart it while the light remains.
 5. A detector sees nothing just after a hit.
 6. The same seed and settings give me the same numbers.
+
+## Other rules
+- A detection pairs with the earliest free one on the other channel that's within the window, even if a later one is nearer. So a wide window under bright light skews the histogram.
+- A count keeps the window, delays and seed that it started with. Changing them affects the next count.
+- A move, a change of light or a restart reaches a running count's numbers within 10 ms. Its marks are exact to the microsecond. Changing the light without a trip leaves a count valid, but a seed won't repeat it exactly.
+- A bench runs one count at a time, and it can't be stopped early. Starting the next discards the last one's result. Counts are independent, so add several to measure for over 60 s.
+- A polarizer doesn't take the short way around: 350° to 0° takes 7 s. A new `rotate` redirects it from where it is, and one to the angle that it's resting at isn't a move.
+- Restarting a detector that's already on does nothing. A tripped detector gives no dark counts either.
+- `wait` doesn't wait for anything that another client starts after it.
+- A bench outlives its connections, but not the server. There's room for 1000. When they're all taken, those unused for 24 hours are cleared away, apart from `main`.
+- A line has at most 256 bytes, and a blank one gets no reply. A connection is closed after 30 idle minutes, or sooner if the server is full.

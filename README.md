@@ -1,6 +1,73 @@
 # Photon Coincidence Counter
 
-A TCP server that stands in for an optics table, so that students can write their measurement scripts while the real one is busy.
+A TCP server that stands in for an optics table, so that students can write their measurement scripts while the real one is busy. A source sends entangled photon pairs through two motorized polarizers to two imperfect detectors, `a` and `b`. You turn the polarizers and take timed counts, and get totals, matched pairs and delay histograms.
 
     stet build
     tmp/main --listen 127.0.0.1:5025
+
+In another terminal, `python3 examples/bell.py 5025` finds the cable delay and runs a Bell test, in about half a minute. Nobody signs in and nothing is saved, so keep the server on a network that you trust.
+
+## A session
+Send one command on each line, and get one line back. A reply is `ok` with any NAME=VALUE fields, or `err` with a code and a sentence.
+
+    > bench ada
+    ok
+    > seed 42
+    ok
+    > count 1
+    ok count=1
+    > wait
+    ok
+    > result 1
+    ok count=1 valid=yes moved=no tripped=no seconds=1.000 angle_a=0.00 angle_b=0.00 delay_a=0.0 delay_b=0.0 window=20.0 singles_a=6255 singles_b=5911 pairs=3201
+    > histogram 1 5 0.5 9
+    ok count=1 valid=yes moved=no tripped=no start=5.0 width=0.5 included=3199 below=2 above=0 bins=0,5,141,666,1141,921,297,28,0
+    > light a 2000000
+    ok
+    > restart a
+    err too_bright over 1000000 photons a second still reach detector a
+
+## Commands
+Angles are in degrees, in steps of 0.01. Delays, windows and bins are in nanoseconds, in steps of 0.1. A pair's delay is b's time less a's, after the channel delays are added.
+
+| Command | What it does |
+|-|-|
+| `bench NAME` | Moves this connection to a table of its own, or to the one that others opened by that name. A connection starts at `main`. A name is up to 32 of a-z, 0-9, - and _. |
+| `status` | Shows the settings, each polarizer's angle, and what's moving, counting or tripped. |
+| `rotate a\|b ANGLE` | Starts turning a polarizer to an angle from -360 to 360, at 50° a second. Both start at 0. |
+| `source RATE` | Sets the pairs emitted per second, up to 10⁹. It starts at 20000. |
+| `light a\|b RATE` | Sets the stray photons that reach a detector per second, up to 10⁹. It starts at 0. |
+| `restart a\|b` | Turns a tripped detector back on, unless it still has too much light. |
+| `delay a\|b NS` | Adds -1000 to 1000 ns to a channel's times. Both start at 0. |
+| `window NS` | Pairs detections that are at most this far apart, in either order. It's 0 to 500, and starts at 20. |
+| `seed NUMBER` | Restarts the random numbers. The same seed and settings give the same series of counts. It starts at 1. |
+| `count SECONDS` | Starts a count of 0.001 to 60 s, in real time, and returns its number at once. |
+| `wait` | Replies when the moves and the count that are under way have ended. |
+| `result COUNT` | Gives the latest count's settings, each channel's total, and its number of pairs. |
+| `pairs COUNT` | Lists the times of its first 1000 pairs as `A:B`, in ns from the count's start. |
+| `histogram COUNT START WIDTH BINS` | Sorts its pairs by delay into up to 10001 bins. A bin includes its lower edge. Pairs outside the bins are totaled in `below` and `above`. |
+
+A count has `valid=no` if a polarizer `moved` or a detector was `tripped` at any time during it. You still get its numbers.
+
+The error codes are `usage`, `busy`, `no_count`, `too_bright` and `lab_full`, and three that close the connection: `unknown`, `too_long` and `full`.
+
+## The instrument
+| | a | b |
+|-|-|-|
+| Efficiency | 60% | 55% |
+| Dark counts per second | 300 | 450 |
+| Cable delay | 0 | 7.3 ns |
+| Jitter | up to 0.8 ns | up to 0.8 ns |
+| Blind after a hit for | 50 ns | 50 ns |
+
+Both photons of a pair pass with probability (1 + 0.97 cos 2(α − β)) / 4, and each alone with probability ½. A detector trips when half the source's rate plus its stray light is over 1,000,000 a second.
+
+## What's proved and what's tested
+Proved, for all inputs:
+- No detection is in two pairs. Each pair is one detection from each channel, within the window, and the listed pairs are the first that were counted.
+- Each histogram bin has exactly the pairs whose delay is in it. The bins total `included`, and with `below` and `above` they total all the pairs.
+- A count is marked `moved` if a polarizer is moving when it starts or after any adjustment during it, and never otherwise. The same goes for `tripped`. A mark is never cleared, and a count without `moved` had both polarizers at its reported angles throughout. This relies on the clock not going backward, which is checked on every call.
+- A detector is never on under too much light, and changing the light trips it only then. Only a restart turns it back on, and a restart is refused exactly while there's too much light.
+- A detector misses a photon exactly when it comes within 50 ns after the last one that it reported.
+
+Only tested: the physics against textbook formulas and a Bell test, that every photon goes through a detector and every detection to the matching, that no matching would find more pairs, that a seed repeats, reading commands and writing replies, and clients that race or use different benches. `slow/longest_count.py tmp/main` tries the longest and brightest count, whose result takes about 3 s to work out.

@@ -2,7 +2,7 @@
 import ./channel { Channel }
 import ./correlator { Window }
 import ./count { Count, Delay, Length, Seed, Settings }
-import ./optics { Optics, Rate, StillTooBright }
+import ./optics { Optics, Rate, StillTooBright, has_too_much_light }
 import ./polarizer { Angle, Polarizer }
 
 pub type Bench {
@@ -57,6 +57,22 @@ fn Bench.latest_start(self) -> MonotonicTime {
 pub fn Bench.adjust(edit self, adjustment: Adjustment, now: MonotonicTime) fails StillTooBright {
   require now >= @latest_start()
 
+  // Only its own restart turns a detector back on, and that's refused just while the light remains.
+  claim every channel: Channel {
+    if (old @optics).arms.at(channel).is_tripped {
+      @optics.arms.at(channel).is_tripped == (fails or adjustment != :restart(channel))
+    }
+  }
+
+  claim fails
+    == (adjustment is :restart(channel)
+      and has_too_much_light((old @optics).pair_rate, (old @optics).arms.at(channel)))
+
+  // A refusal leaves the count alone, and so does anything that comes after its end.
+  claim if old @latest_count is some(was) and (fails or not was.is_running(now)) {
+    @latest_count == was
+  }
+
   // A running count is marked exactly when there's cause, and it keeps its marks.
   claim if succeeds and old @latest_count is some(was) and was.is_running(now) {
     @latest_count is some(count)
@@ -85,6 +101,7 @@ pub fn Bench.adjust(edit self, adjustment: Adjustment, now: MonotonicTime) fails
 pub fn Bench.start_count(edit self, length: Length, now: MonotonicTime) -> Size fails CountError {
   require now >= @latest_start()
 
+  claim @optics == old @optics
   claim fails == (old @latest_count is some(was) and was.is_running(now))
   claim if succeeds {
     @latest_count is some(count)

@@ -25,7 +25,7 @@ pub type Optics { pub readonly pair_rate: Rate, pub readonly arms: Both<Arm> }
     }
   }
 
-spec fn has_too_much_light(pair_rate: Int, arm: Arm) -> Bool {
+pub spec fn has_too_much_light(pair_rate: Int, arm: Arm) -> Bool {
   pair_rate + 2 * arm.stray_light > 2_000_000
 }
 

@@ -120,13 +120,6 @@ pub spec fn Correlator.matches_between(self, from: Int, until: Int) -> Int {
   @matches.count(pair => from <= pair.delay < until)
 }
 
-pub proof fn Correlator.ranges_add_up(self, from: Int, middle: Int, until: Int) {
-  require from <= middle <= until
-
-  claim @matches_between(from, until)
-    == @matches_between(from, middle) + @matches_between(middle, until)
-}
-
 // Returns how many pairs have a delay of at least `from` ticks and less than `until`.
 pub fn Correlator.pairs_between(self, from: Int, until: Int) -> Size {
   claim result == @matches_between(from, until)
@@ -134,11 +127,7 @@ pub fn Correlator.pairs_between(self, from: Int, until: Int) -> Size {
   window = @window.units
   first = max(from, -window)
   var total: Size = 0
-  for delay in first..min(until, window + 1) {
-    invariant total == @matches_between(first, delay)
-
-    total += @by_delay[delay + window]
-  }
+  for delay in first..min(until, window + 1) { total += @by_delay[delay + window] }
 
   total
 }

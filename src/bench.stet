@@ -19,6 +19,9 @@ pub type Bench {
     }
   }
 
+  // Only an adjustment touches the light, the polarizers or the detectors.
+  claim every method except [adjust] { @optics == old @optics }
+
 spec fn holds_still(polarizer: Polarizer, angle: Angle, count: Count) -> Bool {
   every time: MonotonicTime {
     if count.started <= time < count.ends() and time >= polarizer.started {
@@ -56,6 +59,24 @@ fn Bench.latest_start(self) -> MonotonicTime {
 
 pub fn Bench.adjust(edit self, adjustment: Adjustment, now: MonotonicTime) fails StillTooBright {
   require now >= @latest_start()
+
+  // The light is always what a caller last set it to.
+  claim @optics.pair_rate
+    == if adjustment is :source(rate) { rate } else { (old @optics).pair_rate }
+  claim every channel: Channel {
+    @optics.arms.at(channel).stray_light == match adjustment {
+      :light(lit, rate) if lit == channel => rate
+      else => (old @optics).arms.at(channel).stray_light
+    }
+  }
+
+  // A detector that's on trips exactly when it gets too much light.
+  claim every channel: Channel {
+    if not (old @optics).arms.at(channel).is_tripped {
+      @optics.arms.at(channel).is_tripped
+        == has_too_much_light(@optics.pair_rate, @optics.arms.at(channel))
+    }
+  }
 
   // Only its own restart turns a detector back on, and that's refused just while the light remains.
   claim every channel: Channel {
@@ -101,7 +122,6 @@ pub fn Bench.adjust(edit self, adjustment: Adjustment, now: MonotonicTime) fails
 pub fn Bench.start_count(edit self, length: Length, now: MonotonicTime) -> Size fails CountError {
   require now >= @latest_start()
 
-  claim @optics == old @optics
   claim fails == (old @latest_count is some(was) and was.is_running(now))
   claim if succeeds {
     @latest_count is some(count)

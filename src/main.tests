@@ -57,6 +57,39 @@ test "a tripped detector can't be restarted while the light remains" with scenar
   })
 }
 
+test "no other command turns down the light that keeps a detector off" with scenarios {
+  with_server(() => {
+    for line in ["source 1500000", "light a 300000", "light b 200000"] {
+      expect ask("ada", line) == "ok"
+    }
+
+    others = [
+      "seed 7",
+      "window 5",
+      "delay a 1",
+      "rotate a 1",
+      "restart b",
+      "count 0.001",
+      "wait",
+      "result 1",
+      "bench max",
+      "bench main",
+    ]
+    for line in others {
+      expect ask("max", line).starts_with("ok")
+      expect ask("ada", "restart a").starts_with("err too_bright")
+      status = ask("ada", "status")
+      expect field(status, "source") == "1500000" and field(status, "tripped_a") == "yes"
+      expect field(status, "light_a") == "300000" and field(status, "light_b") == "200000"
+    }
+
+    // A restart that succeeds leaves the light alone too, so the same source trips it again.
+    for line in ["source 0", "restart a", "source 1500000"] { expect ask("ada", line) == "ok" }
+    status = ask("ada", "status")
+    expect field(status, "light_a") == "300000" and field(status, "tripped_a") == "yes"
+  })
+}
+
 test "a restart that races with a lamp never leaves the detector on" with scenarios {
   with_server(() => {
     lines = ["restart a", "light a 2000000", "restart a"]

@@ -25,6 +25,14 @@ pub type Optics { pub readonly pair_rate: Rate, pub readonly arms: Both<Arm> }
     }
   }
 
+  // The light remains until it's set again. Neither a trip nor a restart dims it.
+  claim every method except [set_pair_rate] { @pair_rate == old @pair_rate }
+  claim every method except [set_stray_light] {
+    every channel: Channel {
+      @arms.at(channel).stray_light == (old @arms).at(channel).stray_light
+    }
+  }
+
 pub spec fn has_too_much_light(pair_rate: Int, arm: Arm) -> Bool {
   pair_rate + 2 * arm.stray_light > 2_000_000
 }

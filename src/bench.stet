@@ -1,5 +1,5 @@
 // One optical table. Its rules are given the time, and use no ports.
-import ./channel { Channel }
+import ./channel { Both, Channel }
 import ./correlator { Window }
 import ./count { Count, Delay, Length, Seed, Settings }
 import ./optics { Optics, Rate, StillTooBright, has_too_much_light }
@@ -89,6 +89,39 @@ pub fn Bench.adjust(edit self, adjustment: Adjustment, now: MonotonicTime) fails
     == (adjustment is :restart(channel)
       and has_too_much_light((old @optics).pair_rate, (old @optics).arms.at(channel)))
 
+  // A polarizer only turns when it's told to, and then from where it is.
+  claim every channel: Channel {
+    polarizer = @optics.arms.at(channel).polarizer
+    was = (old @optics).arms.at(channel).polarizer
+    if adjustment is :rotate(turned, target) and turned == channel {
+      polarizer.target == target
+        and polarizer.started == now
+        and polarizer.angle_at(now) == was.angle_at(now)
+    } else {
+      polarizer == was
+    }
+  }
+
+  // Each setting is what a caller last set it to, and only a seed starts its series again.
+  claim @settings == match adjustment {
+    :delay(:a, a) => Settings { ..old @settings, delays: Both { a, b: (old @settings).delays.b } }
+    :delay(:b, b) => Settings { ..old @settings, delays: Both { a: (old @settings).delays.a, b } }
+    :window(window) => Settings { ..old @settings, window }
+    :seed(seed) => Settings { ..old @settings, seed, counts_since_seed: 0 }
+    else => old @settings
+  }
+
+  // A count keeps its time and the settings that it started with.
+  claim if old @latest_count is some(was) {
+    @latest_count is some(count)
+      and count.started == was.started
+      and count.length == was.length
+      and count.settings == was.settings
+      and count.angles == was.angles
+  } else {
+    @latest_count is none
+  }
+
   // A refusal leaves the count alone, and so does anything that comes after its end.
   claim if old @latest_count is some(was) and (fails or not was.is_running(now)) {
     @latest_count == was
@@ -130,6 +163,26 @@ pub fn Bench.start_count(edit self, length: Length, now: MonotonicTime) -> Size 
       and count.saw_trip == is_any_tripped(@optics)
   }
 
+  claim if fails { self == old self }
+
+  // It runs from now for as long as was asked, under a new number and with the bench's settings.
+  claim if succeeds {
+    @latest_count is some(count)
+      and count.number == ((old @latest_count)?.number else 0) + 1
+      and count.started == now
+      and count.length == length
+      and count.settings == old @settings
+      and every channel: Channel {
+        count.angles.at(channel) == @optics.arms.at(channel).polarizer.angle_at(now)
+      }
+  }
+
+  // The next count takes the next place in the seed's series.
+  claim if succeeds {
+    @settings.counts_since_seed == (old @settings).counts_since_seed + 1
+      and @settings == Settings { ..old @settings, counts_since_seed: @settings.counts_since_seed }
+  }
+
   if @latest_count is some(count) and count.is_running(now) {
     fail CountError.running(count.number)
   }
@@ -142,6 +195,8 @@ pub fn Bench.start_count(edit self, length: Length, now: MonotonicTime) -> Size 
 
 // The caller names the count, so that it never gets someone else's by mistake.
 pub fn Bench.finished_count(self, number: Size, now: MonotonicTime) -> Count fails CountError {
+  claim succeeds
+    == (@latest_count is some(count) and count.number == number and now >= count.ends())
   claim if succeeds {
     result == @latest_count and result.number == number and now >= result.ends()
   }

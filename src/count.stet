@@ -62,7 +62,14 @@ pub fn Count.new(
 
 pub fn Count.ends(self) -> MonotonicTime { @started + Duration.from_ms(@length.units) }
 
-pub fn Count.is_running(self, now: MonotonicTime) -> Bool { now < @ends() }
+pub fn Count.is_running(self, now: MonotonicTime) -> Bool {
+  // The bench's claims rest on this, so it's tied to the count's length.
+  claim if now < MonotonicTime.distant_future() {
+    result == ((now - @started).micros() < 1000 * @length.units)
+  }
+
+  now < @ends()
+}
 
 pub fn Count.is_valid(self) -> Bool {
   claim result == (not @saw_motion and not @saw_trip)

@@ -36,5 +36,16 @@ pub fn Polarizer.rotate(edit self, target: Angle, now: MonotonicTime) {
   claim @angle_at(now) == (old self).angle_at(now)
   claim @target == target
 
+  // It's moving from now until it has turned all the way, at 50° a second, and then it stays there.
+  claim @started == now
+  claim every time: MonotonicTime {
+    if now <= time < MonotonicTime.distant_future() {
+      hundredths_left =
+        (target.units - (old self).angle_at(now).units).abs() - (time - now).micros() / 200
+      (@angle_at(time).units - target.units).abs() == max(hundredths_left, 0)
+        and @is_moving(time) == (hundredths_left > 0)
+    }
+  }
+
   self = Polarizer { origin: @angle_at(now), target, started: now }
 }

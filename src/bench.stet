@@ -19,6 +19,9 @@ pub type Bench {
     }
   }
 
+  // The marks are true of the optics that a count's numbers are worked out from.
+  claim if @latest_count is some(count) { has_true_marks(count) }
+
   // Only an adjustment touches the light, the polarizers or the detectors.
   claim every method except [adjust] { @optics == old @optics }
 
@@ -26,6 +29,17 @@ spec fn holds_still(polarizer: Polarizer, angle: Angle, count: Count) -> Bool {
   every time: MonotonicTime {
     if count.started <= time < count.ends() and time >= polarizer.started {
       polarizer.angle_at(time) == angle
+    }
+  }
+}
+
+spec fn has_true_marks(count: Count) -> Bool {
+  every ms in 0..count.length.units by 10 {
+    every channel: Channel {
+      arm = count.optics_at(ms).arms.at(channel)
+      (count.saw_trip or not arm.is_tripped)
+        and (count.saw_motion
+          or arm.polarizer.angle_at(count.time_at(ms)) == count.angles.at(channel))
     }
   }
 }
@@ -51,14 +65,15 @@ pub type Adjustment =
 
 pub fn Bench.new() -> Bench { Bench { optics: Optics() } }
 
-// Returns when the latest move or count began. The rules rely on time never going back before it.
-fn Bench.latest_start(self) -> MonotonicTime {
+// Returns when a move last began or the count last changed. The rules rely on time never going back
+// before it.
+fn Bench.latest_change(self) -> MonotonicTime {
   latest_move = max(@optics.arms.a.polarizer.started, @optics.arms.b.polarizer.started)
-  if @latest_count is some(count) { max(latest_move, count.started) } else { latest_move }
+  if @latest_count is some(count) { max(latest_move, count.last_observed) } else { latest_move }
 }
 
 pub fn Bench.adjust(edit self, adjustment: Adjustment, now: MonotonicTime) fails StillTooBright {
-  require now >= @latest_start()
+  require now >= @latest_change()
 
   // The light is always what a caller last set it to.
   claim @optics.pair_rate
@@ -122,6 +137,13 @@ pub fn Bench.adjust(edit self, adjustment: Adjustment, now: MonotonicTime) fails
     @latest_count is none
   }
 
+  // A change reaches each of a running count's 10 ms slices that hasn't started yet, and no other.
+  claim if succeeds and old @latest_count is some(was) and was.is_running(now) {
+    @latest_count is some(count) and every ms in 0..count.length.units by 10 {
+      count.optics_at(ms) == if count.time_at(ms) >= now { @optics } else { was.optics_at(ms) }
+    }
+  }
+
   // A refusal leaves the count alone, and so does anything that comes after its end.
   claim if old @latest_count is some(was) and (fails or not was.is_running(now)) {
     @latest_count == was
@@ -153,7 +175,7 @@ pub fn Bench.adjust(edit self, adjustment: Adjustment, now: MonotonicTime) fails
 
 // Starts a count in place of the last one, and returns its number.
 pub fn Bench.start_count(edit self, length: Length, now: MonotonicTime) -> Size fails CountError {
-  require now >= @latest_start()
+  require now >= @latest_change()
 
   claim fails == (old @latest_count is some(was) and was.is_running(now))
   claim if succeeds {
@@ -172,6 +194,7 @@ pub fn Bench.start_count(edit self, length: Length, now: MonotonicTime) -> Size 
       and count.started == now
       and count.length == length
       and count.settings == old @settings
+      and every ms: Size { count.optics_at(ms) == @optics }
       and every channel: Channel {
         count.angles.at(channel) == @optics.arms.at(channel).polarizer.angle_at(now)
       }

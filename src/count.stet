@@ -35,8 +35,18 @@ pub type Count {
   pub readonly angles: Both<Angle>,  // as they were at the start
   pub readonly saw_motion: Bool = false,
   pub readonly saw_trip: Bool = false,
-  phases: List<Phase>,  // in order, and at most one for each slice
+  pub readonly last_observed: MonotonicTime,
+  phases: List<Phase>,
 }
+  // The phases are in order from the count's start, and none is after the next slice's start.
+  claim @started <= @last_observed
+  claim @phases.size > 0 and @phases[0].from_ms == 0
+  claim every later in 0..@phases.size {
+    every earlier in 0..later { @phases[earlier].from_ms < @phases[later].from_ms }
+  }
+
+  claim every phase in @phases { phase.from_ms <= @next_slice_ms(@last_observed) }
+
   // An invalid count never becomes valid again.
   claim every method {
     (@saw_motion or not old @saw_motion) and (@saw_trip or not old @saw_trip)
@@ -49,15 +59,26 @@ pub fn Count.new(
   optics: Optics,
   now: MonotonicTime,
 ) -> Count {
+  claim every ms: Size { result.optics_at(ms) == optics }
+
   angles = Both {
     a: optics.arms.a.polarizer.angle_at(now),
     b: optics.arms.b.polarizer.angle_at(now),
   }
 
   phases: List<Phase> = [Phase { from_ms: 0, optics }]
-  var count = Count { number, started: now, length, settings, angles, phases }
+  var count = Count { number, started: now, length, settings, angles, last_observed: now, phases }
   count.mark_if_disturbed(optics, now)
   count
+}
+
+pub fn Count.time_at(self, elapsed_ms: Int) -> MonotonicTime {
+  @started + Duration.from_ms(elapsed_ms)
+}
+
+// Returns how far into the count the first slice starts that isn't before `time`.
+fn Count.next_slice_ms(self, time: MonotonicTime) -> Int {
+  (time - @started).round_up(Duration.from_ms(slice_ms)).ms()
 }
 
 pub fn Count.ends(self) -> MonotonicTime { @started + Duration.from_ms(@length.units) }
@@ -79,13 +100,23 @@ pub fn Count.is_valid(self) -> Bool {
 
 // Takes note of the optics as they are from `now` on.
 pub fn Count.observe(edit self, optics: Optics, now: MonotonicTime) {
+  require now >= @last_observed
+
+  // Each slice that starts from now on gets these optics, and the earlier ones keep theirs.
+  claim if @is_running(now) {
+    every ms in 0..@length.units by 10 {
+      @optics_at(ms) == if @time_at(ms) >= now { optics } else { (old self).optics_at(ms) }
+    }
+  }
+
   // Nothing that happens after a count can change it.
   claim if now >= (old self).ends() { self == old self }
 
   if not @is_running(now) { return }
   @mark_if_disturbed(optics, now)
 
-  from_ms = (now - @started).round_up(Duration.from_ms(slice_ms)).ms()
+  @last_observed = now
+  from_ms = @next_slice_ms(now)
   if @phases.last()?.from_ms == from_ms { @phases.pop() }
   @phases.push(Phase { from_ms, optics })
 }

@@ -1,6 +1,7 @@
 // These compare the simulation with the textbook's formulas, using the figures in README.md.
+import math { pi }
 import ./bench { Adjustment, Bench }
-import ./channel { Both }
+import ./channel { Both, Channel }
 import ./count { Length }
 import ./detector { Nanoseconds }
 import ./polarizer { Angle }
@@ -66,6 +67,25 @@ test "pairs follow the angle between the polarizers" {
   accidentals = 6300.0 * 5950.0 * 40.1e-9
   counted = pairs_after([:rotate(:a, Angle.units(100 * a)), :rotate(:b, Angle.units(100 * b))], 5)
   expect is_about(counted, 5.0 * (true_pairs + accidentals))
+}
+
+// Returns the pairs expected at the default source while one polarizer turns from 0° to 45°, which
+// takes 0.9 s. Over that turn, cos 2θ averages 2/π.
+const pairs_in_a_turn = 0.9 * 20_000.0 * 0.6 * 0.55 * (1.0 + 0.97 * 2.0 / pi) / 4.0
+
+test "pairs follow a polarizer that turns during the count" {
+  counted = measure_with_change([], 10, :rotate(each(Channel.all), 45)).correlator.pair_count
+  per_second = 20_000.0 * 0.6 * 0.55 / 4.0
+  expect is_about(counted, 5.0 * per_second * 1.97 + pairs_in_a_turn + 4.1 * per_second)
+}
+
+test "pairs follow a polarizer that was already turning when the count started" {
+  now = Clock.monotonic()
+  var bench = Bench()
+  bench.adjust(:rotate(each(Channel.all), 45), now)
+  number = bench.start_count(0.9, now)
+  counted = measure(bench.finished_count(number, now + 1s)).correlator.pair_count
+  expect is_about(counted, pairs_in_a_turn)
 }
 
 test "a narrow window finds the pairs only if the delays make up for the cable" {

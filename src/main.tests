@@ -31,6 +31,62 @@ fn measure(connection: Str, seconds: Str) -> Text {
   ask(connection, "result {number}")
 }
 
+test "the session in README.md runs as shown" with scenarios {
+  with_server(() => {
+    expect ask("ada", "bench ada") == "ok"
+    expect ask("ada", "seed 42") == "ok"
+    expect ask("ada", "count 1") == "ok count=1"
+    expect ask("ada", "wait") == "ok"
+    expect ask("ada", "result 1")
+      == "ok count=1 valid=yes moved=no tripped=no seconds=1.000 angle_a=0.00 angle_b=0.00"
+        + " delay_a=0.0 delay_b=0.0 window=20.0 singles_a=6255 singles_b=5911 pairs=3201"
+    expect ask("ada", "histogram 1 5 0.5 9")
+      == "ok count=1 valid=yes moved=no tripped=no start=5.0 width=0.5 included=3199 below=2"
+        + " above=0 bins=0,5,141,666,1141,921,297,28,0"
+    expect ask("ada", "light a 2000000") == "ok"
+    expect ask("ada", "restart a")
+      == "err too_bright over 1000000 photons a second still reach detector a"
+  })
+}
+
+test "a result gives each channel its own angle, delay and total" with scenarios {
+  with_server(() => {
+    lines = ["rotate a 12.5", "rotate b -30", "delay a 1.5", "delay b -4", "window 8", "wait"]
+    for line in lines { expect ask("ada", line) == "ok" }
+    expect ask("ada", "light a 2000000") == "ok"
+    expect ask("ada", "count 1") == "ok count=1"
+
+    // The result has the settings that the count started with, and not these.
+    for line in ["rotate a 0", "delay a 0", "delay b 0", "window 1", "wait"] {
+      expect ask("ada", line) == "ok"
+    }
+
+    result = ask("ada", "result 1")
+    singles_b = number_in(result, "singles_b")
+    expect 5600 < singles_b < 6300
+    expect result
+      == "ok count=1 valid=no moved=yes tripped=yes seconds=1.000 angle_a=12.50 angle_b=-30.00"
+        + " delay_a=1.5 delay_b=-4.0 window=8.0 singles_a=0 singles_b={singles_b} pairs=0"
+  })
+}
+
+test "every reply about a count says whether a move or a trip disturbed it" with scenarios {
+  (lines, marks) = each(
+    (["rotate a 0", "light b 1000"], "valid=yes moved=no tripped=no"),
+    (["rotate b 1", "light b 1000"], "valid=no moved=yes tripped=no"),
+    (["rotate a 0", "light b 2000000"], "valid=no moved=no tripped=yes"),
+    (["rotate a 1", "light a 2000000"], "valid=no moved=yes tripped=yes"),
+  )
+  with_server(() => {
+    expect ask("ada", "count 1") == "ok count=1"
+    for line in lines { expect ask("max", line) == "ok" }
+    expect ask("ada", "wait") == "ok"
+    for line in ["result 1", "pairs 1", "histogram 1 0 1 1"] {
+      expect ask("ada", line).starts_with("ok count=1 {marks} ")
+    }
+  })
+}
+
 test "a polarizer takes time to turn, and every client sees it" with scenarios {
   with_server(() => {
     expect ask("ada", "rotate b 45") == "ok"

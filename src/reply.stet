@@ -27,6 +27,8 @@ pub fn status(name: Str, bench: Bench, now: MonotonicTime) -> Text {
 }
 
 pub fn totals(measurement: Measurement) -> Text {
+  claim starts_with_marks(result, measurement.count)
+
   Measurement { count, correlator } = measurement
   Settings { window, delays, .. } = count.settings
   var line = heading(count)
@@ -38,6 +40,8 @@ pub fn totals(measurement: Measurement) -> Text {
 }
 
 pub fn first_pairs(measurement: Measurement) -> Text {
+  claim starts_with_marks(result, measurement.count)
+
   pairs = measurement.correlator.first_pairs
   times = pairs.map(pair => "{Nanoseconds.units(pair.a)}:{Nanoseconds.units(pair.b)}")
   var line = heading(measurement.count)
@@ -46,6 +50,8 @@ pub fn first_pairs(measurement: Measurement) -> Text {
 }
 
 pub fn delay_histogram(measurement: Measurement, axis: Axis) -> Text {
+  claim starts_with_marks(result, measurement.count)
+
   Histogram { bins, included, below, above } = Histogram.of(measurement.correlator, axis)
   var line = heading(measurement.count)
   line += " start={axis.start} width={axis.width} included={included} below={below} above={above}"
@@ -54,6 +60,17 @@ pub fn delay_histogram(measurement: Measurement, axis: Axis) -> Text {
 }
 
 // Every reply that has a count's numbers begins by saying whether they can be trusted.
+spec fn starts_with_marks(line: Str, count: Count) -> Bool {
+  marks = match (count.saw_motion, count.saw_trip) {
+    (false, false) => "valid=yes moved=no tripped=no"
+    (true, false) => "valid=no moved=yes tripped=no"
+    (false, true) => "valid=no moved=no tripped=yes"
+    (true, true) => "valid=no moved=yes tripped=yes"
+  }
+
+  line.starts_with("ok count={count.number} {marks} ")
+}
+
 fn heading(count: Count) -> Text {
   var line = "ok count={count.number} valid={yes_or_no(count.is_valid())}"
   line += " moved={yes_or_no(count.saw_motion)} tripped={yes_or_no(count.saw_trip)}"

@@ -4,6 +4,8 @@ import ./bench { Adjustment, Bench }
 import ./channel { Both, Channel }
 import ./count { Length }
 import ./detector { Nanoseconds }
+import ./optics { Optics, Rate }
+import ./photons { Rates }
 import ./polarizer { Angle }
 
 // Makes the adjustments, lets the polarizers stop, and takes a count.
@@ -134,4 +136,126 @@ test "pairs that span two slices aren't lost" {
   }
 
   expect measured.correlator.pair_count == pairs
+}
+
+// A plain version of a count, written from README.md and NOTES.md. It steps the table a millisecond
+// at a time, keeps every detection, and searches for each one's partner. It shares only the photon
+// generator with the real one, so the two agree exactly.
+type PlainArm { hundredths: Int = 0, target: Int = 0, light: Int = 0, is_tripped: Bool = false }
+
+type PlainTable { source: Int, arms: Both<PlainArm> = Both { a: PlainArm {}, b: PlainArm {} } }
+
+fn PlainTable.is_too_bright(self, channel: Channel) -> Bool {
+  F64(@source) / 2.0 + F64(@arms.at(channel).light) > 1e6
+}
+
+fn PlainTable.adjust(edit self, adjustment: Adjustment) {
+  match adjustment {
+    :rotate(channel, angle) => @arms.at(channel).target = angle.units
+    :source(rate) => @source = rate
+    :light(channel, rate) => @arms.at(channel).light = rate
+    :restart(channel) => @arms.at(channel).is_tripped = false
+    :delay(_, _) | :window(_) | :seed(_) => {}
+  }
+
+  for channel in Channel.all {
+    if @is_too_bright(channel) { @arms.at(channel).is_tripped = true }
+  }
+}
+
+fn PlainTable.pass_a_millisecond(edit self) {
+  for channel in Channel.all {
+    edit arm = @arms.at(channel)
+    arm.hundredths += (arm.target - arm.hundredths).clamp(-5, 5)
+  }
+}
+
+// Returns the rates of optics that have been at rest in this state for a long time.
+fn PlainTable.rates(self) -> Rates {
+  now = Clock.monotonic()
+  var optics = Optics()
+  optics.set_pair_rate(@source)
+  for channel in Channel.all {
+    arm = @arms.at(channel)
+    optics.rotate(channel, Angle.units(arm.hundredths), now)
+    if arm.is_tripped { optics.set_stray_light(channel, 1_000_000_000) }
+    optics.set_stray_light(channel, arm.light)
+  }
+
+  photons.rates_at(optics, now + 1h)
+}
+
+// Gives each of a's detections the earliest free one of b's that's within the window.
+fn plain_pairs(times: Both<List<Int>>, window: Int) -> List<Both<Int>> {
+  var free = copy times.b, pairs = List<Both<Int>>()
+  for a in times.a {
+    if free.find_where(b => (b - a).abs() <= window) is some(at) {
+      pairs.push(Both { a, b: free.remove(at) })
+    }
+  }
+
+  pairs
+}
+
+type Level = off | dim | blinding
+type Change = rotate(Channel, Angle) | source(Level) | light(Channel, Level) | restart(Channel)
+type Millisecond = Int where 0 <= it <= 50
+type Changes = List<(Millisecond, Change)> where it.size <= 10
+
+table rate_of(level: Level) -> Rate {
+  :off      => 0
+  :dim      => 30_000
+  :blinding => 3_000_000
+}
+
+fn Change.adjustment(self) -> Adjustment {
+  match self {
+    :rotate(channel, angle) => :rotate(channel, angle)
+    :source(level) => :source(rate_of(level))
+    :light(channel, level) => :light(channel, rate_of(level))
+    :restart(channel) => :restart(channel)
+  }
+}
+
+test "a count agrees with a plain version, whatever changes during it" (
+  changes: Changes,
+  settings: Settings,
+) {
+  start = Clock.monotonic()
+  var bench = Bench(), plain = PlainTable { source: 100_000 }
+  setup: List<Adjustment> = [
+    :source(100_000),
+    :seed(settings.seed),
+    :window(settings.window),
+    :delay(:a, settings.delays.a),
+    :delay(:b, settings.delays.b),
+  ]
+  for adjustment in setup { bench.adjust(adjustment, start) }
+
+  // The count runs from 3 ms to 48 ms, so some changes come before it and some after.
+  var stream = PhotonStream(random.new(settings.seed))
+  var times = Both { a: List<Int>(), b: List<Int>() }
+  for ms in 0..=50 {
+    if ms == 3 { _ = bench.start_count(0.045, start + 3ms) }
+    for (_, change) in changes.filter(((at, _)) => at == ms) {
+      plain.adjust(change.adjustment())
+      bench.adjust(change.adjustment(), start + 1ms * ms) catch _ {}
+    }
+
+    elapsed = ms - 3
+    if 0 <= elapsed < 45 and elapsed % 10 == 0 {
+      until = min(elapsed + 10, 45) * 10_000_000
+      stream.run(plain.rates(), elapsed * 10_000_000, until, (channel, time) => {
+        times.at(channel).push(time + settings.delays.at(channel).units)
+      })
+    }
+
+    plain.pass_a_millisecond()
+  }
+
+  correlator = measure(bench.finished_count(1, start + 1s)).correlator
+  pairs = plain_pairs(times, settings.window.units)
+  expect correlator.singles.a == times.a.size and correlator.singles.b == times.b.size
+  expect correlator.pair_count == pairs.size
+  expect correlator.first_pairs == pairs.first_items(1000)
 }

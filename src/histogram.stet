@@ -19,6 +19,8 @@ pub fn Histogram.of(correlator: Correlator, axis: Axis) -> Histogram {
   claim result.bins.sum() == result.included
   claim result.below + result.included + result.above == correlator.pair_count
 
+  claim result.below == correlator.matches_between(-5000, axis.start.units)
+
   // Each bin has just the pairs whose delay is in it.
   claim result.bins.size == axis.bin_count
   claim every bin in 0..axis.bin_count {

@@ -9,6 +9,8 @@ import ./photons { PhotonStream }
 pub data Measurement { count: Count, correlator: Correlator }
 
 pub fn measure(count: Count) -> Measurement {
+  claim result.count == count and result.correlator.window == count.settings.window
+
   // The slices cover the count from end to end, and each has the rates of its own start.
   claim PhotonStream.run.calls.size == count.length.units.ceil_div(10)
   claim before PhotonStream.run(_, rates, from, until, _) {

@@ -42,6 +42,14 @@ pub fn Lab.use_bench<R, E>(
   now: MonotonicTime,
   action: fn(edit Bench) -> R fails E,
 ) -> R fails E | LabFull {
+  // No other bench is changed, and one can only be cleared away for a new name in a full lab.
+  claim every other: Text {
+    if other != name {
+      @places.get(other) == (old @places).get(other)
+        or (not @places.has(other) and not (old @places).has(name) and (old @places).size() == 1000)
+    }
+  }
+
   if not @places.has(name) { @make_room(now) }
   edit place = @places.get_or_insert(name, Place { bench: Bench(), last_used: now })
   place.last_used = now

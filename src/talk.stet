@@ -59,6 +59,10 @@ pub fn handle_connection(edit connection: listener.Connection) {
 }
 
 fn Session.run(edit self, edit connection: listener.Connection, request: Command) -> Text {
+  // A bench is only changed in the way that the caller asked for.
+  claim before Bench.adjust(_, adjustment, _) { request == :adjust(adjustment) }
+  claim before Bench.start_count(_, length, _) { request == :count(length) }
+
   match request {
     :status => at_bench(@bench_name, (bench, now) => reply.status(@bench_name, bench, now))
     :bench(name) => {

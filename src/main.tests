@@ -2,6 +2,7 @@
 // race can be repeated.
 import tasks
 import server/scenarios { checkpoint, close, send_sigterm, wait, write_bytes, write_bytes_until }
+import ./plain_bench { PlainBench, Request }
 
 fn with_server(scenario: fn()) {
   scenarios.run(main, settings: ["--listen", "127.0.0.1:8090"], scenario)
@@ -377,5 +378,33 @@ test "a shutdown doesn't wait for an idle client or a waiting one" with scenario
     send_sigterm()
     expect since.exit_codes() == [0]
     expect checkpoint().at - since.at < 1000
+  })
+}
+
+type Student = ada | max
+type Room = main | spare
+type Requests = List<Request> where it.size <= 12
+type Turns = List<(Student, Room, Requests)> where it.size <= 6
+
+test "the server agrees with a plain version" (turns: Turns) with scenarios {
+  with_server(() => {
+    var benches = List.filled(2, PlainBench())
+    for (student, room, requests) in turns {
+      edit bench = benches[Int(room)]
+      var lines = "bench {room}\n", expected: List<Text> = ["ok"]
+      for request in requests + [:wait, :result] {
+        (line, reply) = bench.run(request)
+        lines += "{line}\nstatus\n"
+        expected.extend([reply, bench.status(room.name)])
+      }
+
+      // The lines are sent together, so that no time passes between them except in a `wait`.
+      replies = write_bytes_until(student.name, lines, 90s, so_far => {
+        so_far.bytes().count(byte => byte == '\n') >= expected.size
+      })
+
+      text = replies.bytes().utf8_lossy()
+      expect text.lines().map(reply => copy reply.cut_text(" singles_a=").0) == expected
+    }
   })
 }

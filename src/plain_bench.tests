@@ -1,0 +1,154 @@
+// A plain version of a bench and its replies, for main.tests. It's written from README.md and
+// NOTES.md, and shares no code with the server. No time passes until a `wait`, which ends every
+// move and count. The numbers that come from photons are left to measurement.tests.
+
+pub type Side = a | b
+pub type Small = Int where 0 <= it <= 40
+
+// There are few values, so that the lights often add up to just over or under the limit.
+pub table Level | rate: Int {
+  off           | 0
+  low           | 500_000
+  half          | 1_000_000
+  over          | 2_000_001
+}
+
+pub type Request =
+  | rotate(Side, Small)
+  | source(Level)
+  | light(Side, Level)
+  | restart(Side)
+  | delay(Side, Small)
+  | window(Small)
+  | seed(Small)
+  | count
+  | wait
+  | result
+
+type Arm {
+  angle: Int = 0,
+  target: Int = 0,
+  delay: Int = 0,
+  light: Int = 0,
+  is_tripped: Bool = false,
+}
+
+type Count { settings: Text, moved: Bool = false, tripped: Bool = false }
+
+pub type PlainBench {
+  arms: List<Arm> = [Arm {}, Arm {}],
+  source: Int = 20_000,
+  window: Int = 20,
+  seed: Int = 1,
+  number: Int = 0,
+  count: Count? = none,
+  is_counting: Bool = false,
+}
+
+pub fn PlainBench.new() -> PlainBench { PlainBench {} }
+
+fn PlainBench.settle(edit self) {
+  for edit arm in @arms { arm.angle = arm.target }
+  @is_counting = false
+}
+
+// Returns the line to send, and the reply that it should get.
+pub fn PlainBench.run(edit self, request: Request) -> (Text, Text) {
+  var reply: Text = "ok"
+  line: Text = match request {
+    :rotate(side, n) => {
+      @arms[Int(side)].target = n - 20
+      "rotate {side} {n - 20}"
+    }
+    :source(level) => {
+      @source = level.rate
+      "source {level.rate}"
+    }
+    :light(side, level) => {
+      @arms[Int(side)].light = level.rate
+      "light {side} {level.rate}"
+    }
+    :restart(side) => {
+      if @is_too_bright(side) {
+        reply = "err too_bright over 1000000 photons a second still reach detector {side}"
+      } else {
+        @arms[Int(side)].is_tripped = false
+      }
+
+      "restart {side}"
+    }
+    :delay(side, n) => {
+      @arms[Int(side)].delay = n - 20
+      "delay {side} {n - 20}"
+    }
+    :window(n) => {
+      @window = n
+      "window {n}"
+    }
+    :seed(n) => {
+      @seed = n
+      "seed {n}"
+    }
+    :count => {
+      reply = @start_count()
+      "count 0.005"
+    }
+    :wait => {
+      @settle()
+      "wait"
+    }
+    :result => {
+      reply = @result_before_totals()
+      "result {@number}"
+    }
+  }
+
+  for side in Side.all {
+    if @is_too_bright(side) { @arms[Int(side)].is_tripped = true }
+  }
+
+  if @is_counting and edit @count is some(count) {
+    if @arms.any(arm => arm.angle != arm.target) { count.moved = true }
+    if @arms.any(arm => arm.is_tripped) { count.tripped = true }
+  }
+
+  (line, reply)
+}
+
+fn PlainBench.is_too_bright(self, side: Side) -> Bool {
+  F64(@source) / 2.0 + F64(@arms[Int(side)].light) > 1e6
+}
+
+fn PlainBench.start_count(edit self) -> Text {
+  if @is_counting { return "err busy count {@number} is still running" }
+  settings = "seconds=0.005 angle_a={@arms[0].angle}.00 angle_b={@arms[1].angle}.00"
+    + " delay_a={@arms[0].delay}.0 delay_b={@arms[1].delay}.0 window={@window}.0"
+  @count = Count { settings }
+  @is_counting = true
+  @number += 1
+  "ok count={@number}"
+}
+
+fn PlainBench.result_before_totals(self) -> Text {
+  count = @count else return "err no_count that isn't this bench's latest count"
+  if @is_counting { return "err busy count {@number} is still running" }
+  "ok count={@number} valid={yes_or_no(not count.moved and not count.tripped)}"
+    + " moved={yes_or_no(count.moved)} tripped={yes_or_no(count.tripped)} {count.settings}"
+}
+
+pub fn PlainBench.status(self, name: Str) -> Text {
+  var line = "ok bench={name} count={@number} counting={yes_or_no(@is_counting)}"
+  line += " seed={@seed} source={@source} window={@window}.0"
+  for side in Side.all {
+    arm = @arms[Int(side)]
+    line += " angle_{side}={arm.angle}.00 moving_{side}={yes_or_no(arm.angle != arm.target)}"
+    line += " delay_{side}={arm.delay}.0 light_{side}={arm.light}"
+    line += " tripped_{side}={yes_or_no(arm.is_tripped)}"
+  }
+
+  line
+}
+
+fn yes_or_no(answer: Bool) -> Str {
+  if answer { "yes" } else { "no" }
+}

@@ -84,6 +84,17 @@ fn parse_adjustment(verb: Verb, arguments: [Str]) -> Adjustment? {
 }
 
 expect parse(" rotate  b -22.5") == :adjust(:rotate(:b, -22.5))
+
+// The ends of each range are accepted.
+expect parse("rotate a {each("-360", "360")}") succeeds
+expect parse("{each("source", "light b")} {each("0", "1000000000")}") succeeds
+expect parse("delay a {each("-1000", "1000")}") succeeds
+expect parse("window {each("0", "500")}") succeeds
+expect parse("seed {each("0", "9223372036854775807")}") succeeds
+expect parse("count {each("0.001", "60")}") succeeds
+expect parse("histogram 1 {each("-500 0.1 10001", "500 2000 1")}") succeeds
+expect parse("bench {"a-z_09".pad_end(32, 'x')}") succeeds
+
 expect parse("rotate a 360.01") fails :bad_arguments(:rotate)
 expect parse("rotate a 0.001") fails :bad_arguments(:rotate)
 expect parse("rotate c 0") fails :bad_arguments(:rotate)
@@ -91,10 +102,14 @@ expect parse("source -1") fails :bad_arguments(:source)
 expect parse("light a 1000000001") fails :bad_arguments(:light)
 expect parse("delay b -1000.1") fails :bad_arguments(:delay)
 expect parse("window -0.1") fails :bad_arguments(:window)
+expect parse("window 500.1") fails :bad_arguments(:window)
+expect parse("seed -1") fails :bad_arguments(:seed)
 expect parse("count 0") fails :bad_arguments(:count)
 expect parse("count 60.001") fails :bad_arguments(:count)
 expect parse("histogram 1 0 0 10") fails :bad_arguments(:histogram)
 expect parse("histogram 1 0 1 10002") fails :bad_arguments(:histogram)
 expect parse("bench Jürgen") fails :bad_arguments(:bench)
+expect parse("bench {"x".repeat(33)}") fails :bad_arguments(:bench)
 expect parse("status now") fails :bad_arguments(:status)
 expect parse("spin a 0") fails :unknown_command
+expect parse([0xff]) fails :unknown_command

@@ -172,6 +172,22 @@ test "a count takes its time, and only the latest one has a result" with scenari
   })
 }
 
+test "a wait lasts for the slower polarizer, and not for what starts after it" with scenarios {
+  (slower, faster) = each(("a", "b"), ("b", "a"))
+  with_server(() => {
+    expect ask("ada", "rotate {slower} 200") == "ok"
+    expect ask("ada", "rotate {faster} 50") == "ok"
+    expect ask("ada", "count 1") == "ok count=1"
+
+    // The slower one turns for 4 s, so Ada is still waiting when Max starts his count.
+    expect write_bytes("ada", "wait\nstatus\n", 2s).bytes().is_empty()
+    expect ask("max", "count 60") == "ok count=2"
+    reply = write_bytes_until("ada", "", 2s, so_far => so_far.bytes().contains("tripped_b"))
+    status = reply.bytes().utf8_lossy()
+    expect field(status, "angle_{slower}") == "200.00" and field(status, "counting") == "yes"
+  })
+}
+
 // Returns the part of a result that comes after the count's number.
 fn numbers_of(result: Str) -> Text {
   result.cut_text("valid=").1 else panic("not a result: {result}")
@@ -192,6 +208,22 @@ test "a seed repeats its series of counts, whenever they are taken" with scenari
 
     expect ask("max", "seed 43") == "ok"
     expect numbers_of(measure("max", "0.5")) != first
+  })
+}
+
+test "a seed gives the same pairs at any bench, whatever was done there before" with scenarios {
+  with_server(() => {
+    for line in ["bench used", "light a 5000000", "rotate b 70", "source 7", "count 1", "wait"] {
+      expect ask("max", line).starts_with("ok")
+    }
+
+    for line in ["light a 0", "restart a", "source 20000"] { expect ask("max", line) == "ok" }
+    for student in ["ada", "max"] {
+      for line in ["rotate b 30", "wait", "seed 9"] { expect ask(student, line) == "ok" }
+    }
+
+    expect numbers_of(measure("ada", "0.1")) == numbers_of(measure("max", "0.1"))
+    expect numbers_of(ask("ada", "pairs 1")) == numbers_of(ask("max", "pairs 2"))
   })
 }
 
@@ -367,6 +399,17 @@ test "a line that is too long closes the connection" with scenarios {
     reply = write_bytes("ada", "{"status".pad_end(257)}\n", 1s)
     expect reply.bytes() == "err too_long a line has at most 256 bytes\n"
     expect reply.is_closed()
+  })
+}
+
+test "a connection is closed after 30 idle minutes" with scenarios {
+  with_server(() => {
+    for student in ["ada", "max"] { expect ask(student, "seed 1") == "ok" }
+    wait(29m)
+    expect ask("ada", "seed 1") == "ok"
+    wait(2m)
+    expect write_bytes("max", "", 1s).is_closed()
+    expect ask("ada", "seed 1") == "ok"
   })
 }
 

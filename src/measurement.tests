@@ -106,6 +106,21 @@ test "a count keeps the window, delays and seed that it started with" {
   expect measure_with_change([], 1, change).correlator.pair_count == pairs_after([], 1)
 }
 
+test "counts in a series share no pair, and nor do those of neighboring seeds" {
+  var now = Clock.monotonic(), bench = Bench(), times = List<Int>()
+  for seed in 0..4 {
+    bench.adjust(:seed(seed), now)
+    for _ in 0..4 {
+      number = bench.start_count(0.02, now)
+      now += 1s
+      pairs = measure(bench.finished_count(number, now)).correlator.first_pairs
+      times.extend(pairs.map(pair => pair.a))
+    }
+  }
+
+  expect times.size > 900 and Set.of(times).size == times.size
+}
+
 test "pairs that span two slices aren't lost" {
   (delay_a, delay_b) = each((-1000, -1000), (-1000, -600), (400, 0), (1000, 1000))
   measured = measure_after(

@@ -9,7 +9,7 @@
 1. No detection is counted in two pairs, and the two detections of a pair are within the window.
 2. A histogram's bins add up to exactly the pairs that it includes.
 3. If a polarizer moved at any time during my count, the count is marked invalid.
-4. Too much light turns a detector off, and it stays off until someone restarts it. Nobody can restart it while the light remains.
+4. Too much light turns a detector off, and it stays off until someone restarts it. Nobody can restart it while the light remains, and the light remains until a caller sets it again.
 5. A detector sees nothing just after a hit.
 6. The same seed and settings give me the same numbers.
 

@@ -63,11 +63,23 @@ The error codes are `usage`, `busy`, `no_count`, `too_bright` and `lab_full`, an
 Both photons of a pair pass with probability (1 + 0.97 cos 2(α − β)) / 4, and each alone with probability ½. A detector trips when half the source's rate plus its stray light is over 1,000,000 a second.
 
 ## What's proved and what's tested
-Proved, for all inputs:
-- No detection is in two pairs. Each pair is one detection from each channel, within the window, and the listed pairs are the first that were counted.
-- Each histogram bin has exactly the pairs whose delay is in it. The bins total `included`, and with `below` and `above` they total all the pairs.
-- A count is marked `moved` if a polarizer is moving when it starts or after any adjustment during it, and never otherwise. The same goes for `tripped`. A mark is never cleared, and a count without `moved` had both polarizers at its reported angles throughout. This relies on the clock not going backward, which is checked on every call.
-- A detector is never on under too much light, and changing the light trips it only then. Only a restart turns it back on, and a restart is refused exactly while there's too much light.
-- A detector misses a photon exactly when it comes within 50 ns after the last one that it reported.
+Proved for all inputs, and where each proof stops:
+- **Pairs.** No detection is in two pairs. Each pair is one detection from each channel, within the count's window, and the listed pairs are the first that were counted. It's only tested that each detection reaches the matching once, and that no matching would find more pairs.
+- **Histograms.** Each bin has exactly the pairs whose delay is in it. The bins total `included`, `below` has the pairs before them, and `above` has the rest. Writing those numbers in the reply is only tested.
+- **Marks.** A count is marked `moved` if a polarizer is moving when it starts or after any adjustment during it, and never otherwise. The same goes for `tripped`. A mark is never cleared. A count without `moved` had both polarizers at its starting angles throughout, and one without `tripped` had both detectors on. The replies to `result`, `pairs` and `histogram` each begin with those marks, and say `valid=yes` exactly when there are none. The rest of each reply is only tested.
+- **Trips.** On a bench, the source and the stray light stay as a caller last set them. A detector trips exactly when they're too much for it. Only its own restart turns it back on, and that's refused exactly while there's too much light.
+- **Dead time.** A detector misses a photon exactly when it comes within 50 ns after the last one that it reported. It's only tested that every photon goes through its channel's detector.
+- **Settings.** A polarizer only turns when it's told to, and nears its target at 50° a second. The window, the delays and the seed stay as they were set, and a count keeps those that it started with.
+- **Changes during a count.** Each 10 ms of a count is worked out from the angles, the light and the detectors as they were at the start of that 10 ms. Turning those into photons is only tested.
+- **Benches.** Using one bench doesn't change another, except that a new name may clear some away in a full lab. A command makes no adjustment and starts no count other than the one that it asks for. It's only tested which benches are cleared, that a command is read correctly and carried out at the caller's bench, and that its reply is about the right count.
 
-Only tested: the physics against textbook formulas and a Bell test, that every photon goes through a detector and every detection to the matching, that no matching would find more pairs, that a seed repeats, reading commands and writing replies, and clients that race or use different benches. `slow/longest_count.py tmp/main` tries the longest and brightest count, whose result takes about 3 s to work out.
+Checked at run time: the proofs about time rely on the clock not going back before a bench's latest move or its count's latest change. That's checked at each adjustment and each new count.
+
+Also only tested:
+- The physics, against textbook formulas and a Bell test.
+- That a seed repeats its counts, at any bench. The session above is tested word for word.
+- A count's totals and pairs under generated moves and trips, against a plain version that shares the photon generator. A pair that's lost within a few nanoseconds of the boundary between two 10 ms slices would be too rare for that test to see.
+- The replies to generated commands, against a plain version of a bench.
+- `wait`, the limits on lines and idle time, and clients that race.
+
+`slow/longest_count.py tmp/main` tries the longest and brightest count, whose result takes about 3 s to work out.

@@ -59,7 +59,7 @@ pub fn handle_connection(edit connection: listener.Connection) {
 }
 
 fn Session.run(edit self, edit connection: listener.Connection, request: Command) -> Text {
-  // A bench is only changed in the way that the caller asked for.
+  // No adjustment is made, and no count is started, other than the one that was asked for.
   claim before Bench.adjust(_, adjustment, _) { request == :adjust(adjustment) }
   claim before Bench.start_count(_, length, _) { request == :count(length) }
 

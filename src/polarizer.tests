@@ -26,3 +26,11 @@ test "a polarizer that is already at its target doesn't move" {
   polarizer.rotate(0, now)
   expect not polarizer.is_moving(now)
 }
+
+test "a script that repeats its rotate until the polarizer arrives doesn't hold it up" {
+  start = Clock.monotonic()
+  var polarizer = Polarizer()
+  for round in 0..18_000 { polarizer.rotate(45, start + 50us * round) }
+  expect polarizer.angle_at(start + 900ms) == 45
+  expect not polarizer.is_moving(start + 900ms)
+}

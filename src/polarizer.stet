@@ -47,5 +47,16 @@ pub fn Polarizer.rotate(edit self, target: Angle, now: MonotonicTime) {
     }
   }
 
+  // A rotate in the middle of a move loses none of the way that it has come. The trip gets longer
+  // or shorter by just the distance between the two targets, so repeating one changes nothing.
+  claim if (old self).is_moving(now)
+      and @arrives() < MonotonicTime.distant_future()
+      and (old self).arrives() < MonotonicTime.distant_future() {
+    was_left = ((old self).arrives() - now).micros()
+    between_targets = 200 * (target.units - (old @target).units).abs()
+    left = (@arrives() - now).micros()
+    left == was_left + between_targets or left == (was_left - between_targets).abs()
+  }
+
   self = Polarizer { origin: @angle_at(now), target, started: now }
 }

@@ -19,6 +19,7 @@
 - A move, a change of light or a restart reaches a running count's numbers within 10 ms. Its marks are exact to the microsecond. Changing the light without a trip leaves a count valid, but a seed won't repeat it exactly.
 - A bench runs one count at a time, and it can't be stopped early. Starting the next discards the last one's result. Counts are independent, so add several to measure for over 60 s.
 - A polarizer doesn't take the short way around: 350° to 0° takes 7 s. A new `rotate` redirects it from where it is, and one to the angle that it's resting at isn't a move.
+- During a move, the angle that's shown is rounded away from the target, so it only reads as the target once the polarizer has stopped.
 - Restarting a detector that's already on does nothing. A tripped detector gives no dark counts either.
 - `wait` doesn't wait for anything that another client starts after it.
 - A bench outlives its connections, but not the server. There's room for 1000. When they're all taken, those unused for 24 hours are cleared away, apart from `main`.

@@ -69,7 +69,7 @@ Proved for all inputs, and where each proof stops:
 - **Marks.** A count is marked `moved` if a polarizer is moving when it starts or after any adjustment during it, and never otherwise. The same goes for `tripped`. A mark is never cleared. A count without `moved` had both polarizers at its starting angles throughout, and one without `tripped` had both detectors on. The replies to `result`, `pairs` and `histogram` each begin with those marks, and say `valid=yes` exactly when there are none. The rest of each reply is only tested.
 - **Trips.** On a bench, the source and the stray light stay as a caller last set them. A detector trips exactly when they're too much for it. Only its own restart turns it back on, and that's refused exactly while there's too much light.
 - **Dead time.** A detector misses a photon exactly when it comes within 50 ns after the last one that it reported. It's only tested that every photon goes through its channel's detector.
-- **Settings.** A polarizer only turns when it's told to, and nears its target at 50° a second. The window, the delays and the seed stay as they were set, and a count keeps those that it started with.
+- **Settings.** A polarizer only turns when it's told to, and nears its target at 50° a second, however often it's redirected. The window, the delays and the seed stay as they were set, and a count keeps those that it started with.
 - **Changes during a count.** Each 10 ms of a count is worked out from the angles, the light and the detectors as they were at the start of that 10 ms. Turning those into photons is only tested.
 - **Benches.** Using one bench doesn't change another, except that a new name may clear some away in a full lab. A command makes no adjustment and starts no count other than the one that it asks for. It's only tested which benches are cleared, that a command is read correctly and carried out at the caller's bench, and that its reply is about the right count.
 

@@ -111,7 +111,7 @@ pub fn Bench.adjust(edit self, adjustment: Adjustment, now: MonotonicTime) fails
     if adjustment is :rotate(turned, target) and turned == channel {
       polarizer.target == target
         and polarizer.started == now
-        and polarizer.angle_at(now) == was.angle_at(now)
+        and polarizer.position_at(now) == was.position_at(now)
     } else {
       polarizer == was
     }

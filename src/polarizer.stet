@@ -3,12 +3,15 @@
 pub type Degrees = Decimal(2)
 pub type Angle = Degrees where -360 <= it <= 360
 
-// The time that it takes to turn by 0.01°, which makes 50° a second.
-const step_time = 200us
+// The motor takes a step in each microsecond, and this many for 0.01°, which makes 50° a second.
+const steps_per_hundredth = 200
+
+// Exactly where a polarizer is, in steps from 0°. During a move, that's mostly between two Angles.
+pub type Position = Int where it.abs() <= 36_000 * steps_per_hundredth
 
 // The motor's latest move. The angle at any time follows from it, so nothing has to tick.
 pub type Polarizer {
-  origin: Angle,
+  origin: Position,
   pub readonly target: Angle,
   pub readonly started: MonotonicTime,
 }
@@ -17,33 +20,47 @@ pub fn Polarizer.new() -> Polarizer {
   Polarizer { origin: 0, target: 0, started: MonotonicTime.distant_past() }
 }
 
-fn Polarizer.steps(self) -> Int { (@target.units - @origin.units).abs() }
+fn Polarizer.destination(self) -> Position { @target.units * steps_per_hundredth }
 
-pub fn Polarizer.arrives(self) -> MonotonicTime { @started + step_time * @steps() }
+pub fn Polarizer.arrives(self) -> MonotonicTime {
+  @started + 1us * (@destination() - @origin).abs()
+}
 
 pub fn Polarizer.is_moving(self, now: MonotonicTime) -> Bool { @started <= now < @arrives() }
 
-pub fn Polarizer.angle_at(self, time: MonotonicTime) -> Angle {
+pub fn Polarizer.position_at(self, time: MonotonicTime) -> Position {
   if time <= @started { return @origin }
-  if time >= @arrives() { return @target }
-  steps_done = (time - @started) / step_time
-  Degrees.units(@origin.units + if @target > @origin { steps_done } else { -steps_done })
+  if time >= @arrives() { return @destination() }
+  steps_done = (time - @started).micros()
+  @origin + if @destination() > @origin { steps_done } else { -steps_done }
+}
+
+// Rounds away from the target, so that a script never sees that angle before the motor has stopped.
+pub fn Polarizer.angle_at(self, time: MonotonicTime) -> Angle {
+  claim (200 * result.units - @position_at(time)).abs() < 200
+  claim (result == @target) == (@position_at(time) == 200 * @target.units)
+
+  position = @position_at(time)
+  if position < @destination() {
+    Degrees.units(position.floor_div(steps_per_hundredth))
+  } else {
+    Degrees.units(position.ceil_div(steps_per_hundredth))
+  }
 }
 
 // Turns toward `target` from wherever the polarizer is, even in the middle of another move.
 pub fn Polarizer.rotate(edit self, target: Angle, now: MonotonicTime) {
   // The polarizer never jumps.
-  claim @angle_at(now) == (old self).angle_at(now)
+  claim @position_at(now) == (old self).position_at(now)
   claim @target == target
 
   // It's moving from now until it has turned all the way, at 50° a second, and then it stays there.
   claim @started == now
   claim every time: MonotonicTime {
     if now <= time < MonotonicTime.distant_future() {
-      hundredths_left =
-        (target.units - (old self).angle_at(now).units).abs() - (time - now).micros() / 200
-      (@angle_at(time).units - target.units).abs() == max(hundredths_left, 0)
-        and @is_moving(time) == (hundredths_left > 0)
+      steps_left = (200 * target.units - (old self).position_at(now)).abs() - (time - now).micros()
+      (200 * target.units - @position_at(time)).abs() == max(steps_left, 0)
+        and @is_moving(time) == (steps_left > 0)
     }
   }
 
@@ -58,5 +75,5 @@ pub fn Polarizer.rotate(edit self, target: Angle, now: MonotonicTime) {
     left == was_left + between_targets or left == (was_left - between_targets).abs()
   }
 
-  self = Polarizer { origin: @angle_at(now), target, started: now }
+  self = Polarizer { origin: @position_at(now), target, started: now }
 }

@@ -1,5 +1,5 @@
 #!/bin/sh
-# Runs the example script against the built server, in real time.
+# Runs the example script against the built server, in real time, for two students at once.
 set -e
 mkfifo ready
 "$PROGRAM" --listen "127.0.0.1:$PORT" >ready &
@@ -7,7 +7,13 @@ server=$!
 trap 'kill $server' EXIT
 read -r _ <ready
 
-python3 "$(dirname "$0")/../examples/bell.py" "$PORT" >output
-cat output
-grep -qx 'b is 7.30 ns behind a' output
-grep -q '^S = 2\.7' output
+bell="$(dirname "$0")/../examples/bell.py"
+python3 "$bell" "$PORT" >ada &
+ada=$!
+python3 "$bell" "$PORT" >max
+wait $ada
+
+cat ada
+grep -qx 'b is 7.30 ns behind a' ada
+grep -q '^S = 2\.7' ada
+cmp ada max

@@ -5,7 +5,7 @@ A TCP server that stands in for an optics table, so that students can write thei
     stet build
     tmp/main --listen 127.0.0.1:5025
 
-In another terminal, `python3 examples/bell.py 5025` finds the cable delay and runs a Bell test, in about half a minute. Nobody signs in and nothing is saved, so keep the server on a network that you trust.
+In another terminal, `python3 examples/bell.py 5025` finds the cable delay and runs a Bell test, in about half a minute. It takes a new bench, unless you name one after the port. Nobody signs in and nothing is saved, so keep the server on a network that you trust.
 
 ## A session
 Send one command on each line, and get one line back. A reply is `ok` with any NAME=VALUE fields, or `err` with a code and a sentence.

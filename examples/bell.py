@@ -1,5 +1,6 @@
 #!/usr/bin/env python3
 """Finds the cable delay, and then runs a CHSH Bell test. Usage: bell.py PORT [BENCH]"""
+import secrets
 import socket
 import sys
 
@@ -27,7 +28,9 @@ def measure(a, b):
     return result
 
 
-ask(f"bench {sys.argv[2] if len(sys.argv) > 2 else 'bell'}")
+# Everyone who gives the same name shares a bench, so the default is one that nobody else has.
+bench = sys.argv[2] if len(sys.argv) > 2 else f"bell-{secrets.token_hex(8)}"
+ask(f"bench {bench}")
 for command in ["wait", "seed 42", "source 100000", "delay a 0", "delay b 0", "window 20"]:
     ask(command)
 

@@ -78,7 +78,7 @@ Checked at run time: the proofs about time rely on the clock not going back befo
 Also only tested:
 - The physics, against textbook formulas and a Bell test.
 - That a seed repeats its counts, at any bench. The session above is tested word for word.
-- A count's totals and pairs under generated moves and trips, against a plain version that shares the photon generator. A pair that's lost within a few nanoseconds of the boundary between two 10 ms slices would be too rare for that test to see.
+- A count's totals and pairs under generated moves and trips, against a plain version that shares the photon generator. Another test has a pair right on the boundary between two 10 ms slices.
 - The replies to generated commands, against a plain version of a bench.
 - `wait`, the limits on lines and idle time, and clients that race.
 

@@ -153,6 +153,19 @@ test "pairs that span two slices aren't lost" {
   expect measured.correlator.pair_count == pairs
 }
 
+test "a pair isn't lost when the most jitter puts its detection before its slice" {
+  // This seed was found by a search. A photon reaches a in the first tick of the second slice, and
+  // is reported 0.8 ns early. The delays put b's last detection just a window before that.
+  adjustments: List<Adjustment> = [
+    :seed(3_177_382),
+    :source(2_000_000),
+    :delay(:a, -30),
+    :delay(:b, 800.3),
+  ]
+  a = 100_000_000 - 8 - 300
+  expect measure_after(adjustments, 0.011).correlator.first_pairs.has(Both { a, b: a - 200 })
+}
+
 // A plain version of a count, written from README.md and NOTES.md. It steps the table a millisecond
 // at a time, keeps every detection, and searches for each one's partner. It shares only the photon
 // generator with the real one, so the two agree exactly.

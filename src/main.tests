@@ -361,6 +361,19 @@ test "students at different benches don't disturb each other" with scenarios {
   })
 }
 
+test "counts that differ only in their bench's light aren't mixed up" with scenarios {
+  with_server(() => {
+    bright = measure("ada", "1")
+    for line in ["bench dark", "source 0"] { expect ask("ada", line) == "ok" }
+    dark = measure("ada", "1")
+    expect bright.cut_text("singles_a=").0 == dark.cut_text("singles_a=").0
+    expect number_in(bright, "pairs") > 3000 and number_in(dark, "pairs") == 0
+
+    expect ask("ada", "bench main") == "ok"
+    expect ask("ada", "result 1") == bright
+  })
+}
+
 test "reconnecting doesn't clear a trip" with scenarios {
   with_server(() => {
     for line in ["bench ada", "light a 5000000"] { expect ask("ada", line) == "ok" }

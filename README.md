@@ -19,9 +19,9 @@ Send one command on each line, and get one line back. A reply is `ok` with any N
     > wait
     ok
     > result 1
-    ok count=1 valid=yes moved=no tripped=no seconds=1.000 angle_a=0.00 angle_b=0.00 delay_a=0.0 delay_b=0.0 window=20.0 singles_a=6255 singles_b=5911 pairs=3201
+    ok count=1 valid=yes moved=no tripped=no light_changed=no seconds=1.000 angle_a=0.00 angle_b=0.00 delay_a=0.0 delay_b=0.0 window=20.0 singles_a=6255 singles_b=5911 pairs=3201
     > histogram 1 5 0.5 9
-    ok count=1 valid=yes moved=no tripped=no start=5.0 width=0.5 included=3199 below=2 above=0 bins=0,5,141,666,1141,921,297,28,0
+    ok count=1 valid=yes moved=no tripped=no light_changed=no start=5.0 width=0.5 included=3199 below=2 above=0 bins=0,5,141,666,1141,921,297,28,0
     > light a 2000000
     ok
     > restart a
@@ -47,7 +47,7 @@ Angles are in degrees, in steps of 0.01. Delays, windows and bins are in nanosec
 | `pairs COUNT` | Lists the times of its first 1000 pairs as `A:B`, in ns from the count's start. |
 | `histogram COUNT START WIDTH BINS` | Sorts its pairs by delay into up to 10001 bins. A bin includes its lower edge. Pairs outside the bins are totaled in `below` and `above`. |
 
-A count has `valid=no` if a polarizer `moved` or a detector was `tripped` at any time during it. You still get its numbers.
+A count has `valid=no` if, at any time during it, a polarizer `moved`, a detector was `tripped`, or `source` or `light` set a rate other than the one in force (`light_changed`). You still get its numbers.
 
 The error codes are `usage`, `busy`, `no_count`, `too_bright` and `lab_full`, and three that close the connection: `unknown`, `too_long` and `full`.
 

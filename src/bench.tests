@@ -34,7 +34,7 @@ test "putting things back as they were doesn't make a count valid" {
   ]
   for at, step in steps { bench.adjust(step, start + 1s * at) }
   count = bench.count_number(number)
-  expect count.saw_motion and count.saw_trip
+  expect count.saw_motion and count.saw_trip and count.saw_light_change
 }
 
 test "a count with a detector that is already off is invalid" {
@@ -44,4 +44,20 @@ test "a count with a detector that is already off is invalid" {
   bench.adjust(:light(:b, 0), now)
   number = bench.start_count(1, now)
   expect bench.count_number(number).saw_trip
+}
+
+test "a change of light marks a count from its first microsecond to its last, however brief" {
+  (pause, is_marked) = each((0us, true), (1us, true), (1s - 1us, true), (1s, false))
+  (change, change_back) = each(
+    (Adjustment.source(20_001), Adjustment.source(20_000)),
+    (Adjustment.light(:a, 1), Adjustment.light(:a, 0)),
+    (Adjustment.light(:b, 1), Adjustment.light(:b, 0)),
+  )
+  start = Clock.monotonic()
+  var bench = Bench()
+  number = bench.start_count(1, start)
+  bench.adjust(change, start + pause)
+  bench.adjust(change_back, start + pause)
+  count = bench.count_number(number)
+  expect count.saw_light_change == is_marked and count.is_valid() == not is_marked
 }

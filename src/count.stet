@@ -2,7 +2,7 @@
 import ./channel { Both }
 import ./correlator { Window }
 import ./detector { Nanoseconds }
-import ./optics { Optics }
+import ./optics { Light, Optics }
 import ./polarizer { Angle }
 
 pub type Seconds = Decimal(3)
@@ -33,8 +33,10 @@ pub type Count {
   pub readonly length: Length,
   pub readonly settings: Settings,
   pub readonly angles: Both<Angle>,  // as they were at the start
+  pub readonly light: Light,         // as it was at the start
   pub readonly saw_motion: Bool = false,
   pub readonly saw_trip: Bool = false,
+  pub readonly saw_light_change: Bool = false,
   pub readonly last_observed: MonotonicTime,
   phases: List<Phase>,
 }
@@ -49,7 +51,9 @@ pub type Count {
 
   // An invalid count never becomes valid again.
   claim every method {
-    (@saw_motion or not old @saw_motion) and (@saw_trip or not old @saw_trip)
+    (@saw_motion or not old @saw_motion)
+      and (@saw_trip or not old @saw_trip)
+      and (@saw_light_change or not old @saw_light_change)
   }
 
 pub fn Count.new(
@@ -67,7 +71,17 @@ pub fn Count.new(
   }
 
   phases: List<Phase> = [Phase { from_ms: 0, optics }]
-  var count = Count { number, started: now, length, settings, angles, last_observed: now, phases }
+  var count = Count {
+    number,
+    started: now,
+    length,
+    settings,
+    angles,
+    light: optics.light(),
+    last_observed: now,
+    phases,
+  }
+
   count.mark_if_disturbed(optics, now)
   count
 }
@@ -93,9 +107,9 @@ pub fn Count.is_running(self, now: MonotonicTime) -> Bool {
 }
 
 pub fn Count.is_valid(self) -> Bool {
-  claim result == (not @saw_motion and not @saw_trip)
+  claim result == (not @saw_motion and not @saw_trip and not @saw_light_change)
 
-  not (@saw_motion or @saw_trip)
+  not (@saw_motion or @saw_trip or @saw_light_change)
 }
 
 // Takes note of the optics as they are from `now` on.
@@ -130,4 +144,5 @@ fn Count.mark_if_disturbed(edit self, optics: Optics, now: MonotonicTime) {
   b = optics.arms.b
   if a.polarizer.is_moving(now) or b.polarizer.is_moving(now) { @saw_motion = true }
   if a.is_tripped or b.is_tripped { @saw_trip = true }
+  if optics.light() != @light { @saw_light_change = true }
 }

@@ -39,11 +39,12 @@ test "the session in README.md runs as shown" with scenarios {
     expect ask("ada", "count 1") == "ok count=1"
     expect ask("ada", "wait") == "ok"
     expect ask("ada", "result 1")
-      == "ok count=1 valid=yes moved=no tripped=no seconds=1.000 angle_a=0.00 angle_b=0.00"
-        + " delay_a=0.0 delay_b=0.0 window=20.0 singles_a=6255 singles_b=5911 pairs=3201"
+      == "ok count=1 valid=yes moved=no tripped=no light_changed=no seconds=1.000 angle_a=0.00"
+        + " angle_b=0.00 delay_a=0.0 delay_b=0.0 window=20.0 singles_a=6255 singles_b=5911"
+        + " pairs=3201"
     expect ask("ada", "histogram 1 5 0.5 9")
-      == "ok count=1 valid=yes moved=no tripped=no start=5.0 width=0.5 included=3199 below=2"
-        + " above=0 bins=0,5,141,666,1141,921,297,28,0"
+      == "ok count=1 valid=yes moved=no tripped=no light_changed=no start=5.0 width=0.5"
+        + " included=3199 below=2 above=0 bins=0,5,141,666,1141,921,297,28,0"
     expect ask("ada", "light a 2000000") == "ok"
     expect ask("ada", "restart a")
       == "err too_bright over 1000000 photons a second still reach detector a"
@@ -66,17 +67,20 @@ test "a result gives each channel its own angle, delay and total" with scenarios
     singles_b = number_in(result, "singles_b")
     expect 5600 < singles_b < 6300
     expect result
-      == "ok count=1 valid=no moved=yes tripped=yes seconds=1.000 angle_a=12.50 angle_b=-30.00"
-        + " delay_a=1.5 delay_b=-4.0 window=8.0 singles_a=0 singles_b={singles_b} pairs=0"
+      == "ok count=1 valid=no moved=yes tripped=yes light_changed=no seconds=1.000 angle_a=12.50"
+        + " angle_b=-30.00 delay_a=1.5 delay_b=-4.0 window=8.0 singles_a=0 singles_b={singles_b}"
+        + " pairs=0"
   })
 }
 
-test "every reply about a count says whether a move or a trip disturbed it" with scenarios {
+test "every reply about a count says what disturbed it" with scenarios {
   (lines, marks) = each(
-    (["rotate a 0", "light b 1000"], "valid=yes moved=no tripped=no"),
-    (["rotate b 1", "light b 1000"], "valid=no moved=yes tripped=no"),
-    (["rotate a 0", "light b 2000000"], "valid=no moved=no tripped=yes"),
-    (["rotate a 1", "light a 2000000"], "valid=no moved=yes tripped=yes"),
+    (["rotate a 0", "light b 0"], "valid=yes moved=no tripped=no light_changed=no"),
+    (["rotate b 1", "light b 0"], "valid=no moved=yes tripped=no light_changed=no"),
+    (["rotate a 0", "light b 1000"], "valid=no moved=no tripped=no light_changed=yes"),
+    (["rotate b 1", "light b 1000"], "valid=no moved=yes tripped=no light_changed=yes"),
+    (["rotate a 0", "light b 2000000"], "valid=no moved=no tripped=yes light_changed=yes"),
+    (["rotate a 1", "light a 2000000"], "valid=no moved=yes tripped=yes light_changed=yes"),
   )
   with_server(() => {
     expect ask("ada", "count 1") == "ok count=1"
@@ -165,7 +169,7 @@ test "a count takes its time, and only the latest one has a result" with scenari
     expect ask("ada", "wait") == "ok"
     expect 2500 <= checkpoint().at - since.at < 2700
     expect ask("max", "result 1")
-      .starts_with("ok count=1 valid=yes moved=no tripped=no seconds=2.500")
+      .starts_with("ok count=1 valid=yes moved=no tripped=no light_changed=no seconds=2.500")
 
     expect field(measure("max", "1"), "count") == "2"
     expect ask("ada", "result 1").starts_with("err no_count")
@@ -236,7 +240,9 @@ test "a histogram shows the cable's delay, and its bins total the pairs included
     expect ask("ada", "light a 100000") == "ok"
     pairs = number_in(measure("ada", "1"), "pairs")
     whole = ask("ada", "histogram 1 -20 1 41")
-    expect whole.starts_with("ok count=1 valid=yes moved=no tripped=no start=-20.0 width=1.0")
+    expect whole.starts_with(
+      "ok count=1 valid=yes moved=no tripped=no light_changed=no start=-20.0 width=1.0"
+    )
     expect bins_in(whole).sum() == pairs and number_in(whole, "included") == pairs
     expect bins_in(whole).find_max_by(bin => bin) == 27  // from 7 ns to 8 ns
 
@@ -287,7 +293,7 @@ test "a list of pairs stops at a thousand, and may be empty" with scenarios {
     expect ask("ada", "source 0") == "ok"
     _ = measure("ada", "0.001")
     expect ask("ada", "pairs 2")
-      == "ok count=2 valid=yes moved=no tripped=no pairs=0 listed=0 times="
+      == "ok count=2 valid=yes moved=no tripped=no light_changed=no pairs=0 listed=0 times="
   })
 }
 
@@ -344,6 +350,17 @@ test "a count that races with a rotation is invalid, whichever comes first" with
     _ = simulate(only: [], () => tasks.map_index(2, i => ask("client-{i}", lines[i])))
     expect ask("ada", "wait") == "ok"
     expect field(ask("ada", "result 1"), "valid") == "no"
+  })
+}
+
+test "a count that races with a change of light is invalid, unless it starts in the new light"
+    with scenarios {
+  with_server(() => {
+    lines = ["count 1", "source 0", "source 0"]
+    _ = simulate(only: [], () => tasks.map_index(3, i => ask("client-{i}", lines[i])))
+    expect ask("ada", "wait") == "ok"
+    result = ask("ada", "result 1")
+    expect field(result, "valid") == "no" or number_in(result, "pairs") == 0
   })
 }
 

@@ -12,6 +12,9 @@ pub const max_load = 1_000_000
 // The path of one photon of each pair.
 pub data Arm { polarizer: Polarizer, stray_light: Rate = 0, is_tripped: Bool = false }
 
+// How much light there is, which `source` and `light` set.
+pub data Light { source: Rate, stray: Both<Rate> }
+
 pub type Optics { pub readonly pair_rate: Rate, pub readonly arms: Both<Arm> }
   // No detector is ever on under too much light.
   claim every channel: Channel {
@@ -42,6 +45,10 @@ pub data StillTooBright { channel: Channel }
 pub fn Optics.new() -> Optics {
   arm = Arm { polarizer: Polarizer() }
   Optics { pair_rate: 20_000, arms: Both { a: arm, b: arm } }
+}
+
+pub fn Optics.light(self) -> Light {
+  Light { source: @pair_rate, stray: Both { a: @arms.a.stray_light, b: @arms.b.stray_light } }
 }
 
 // Half of the source's photons pass a polarizer at any angle, since each one alone is unpolarized.

@@ -33,7 +33,12 @@ type Arm {
   is_tripped: Bool = false,
 }
 
-type Count { settings: Text, moved: Bool = false, tripped: Bool = false }
+type Count {
+  settings: Text,
+  moved: Bool = false,
+  tripped: Bool = false,
+  light_changed: Bool = false,
+}
 
 pub type PlainBench {
   arms: List<Arm> = [Arm {}, Arm {}],
@@ -61,10 +66,12 @@ pub fn PlainBench.run(edit self, request: Request) -> (Text, Text) {
       "rotate {side} {n - 20}"
     }
     :source(level) => {
+      if level.rate != @source { @mark_light_changed() }
       @source = level.rate
       "source {level.rate}"
     }
     :light(side, level) => {
+      if level.rate != @arms[Int(side)].light { @mark_light_changed() }
       @arms[Int(side)].light = level.rate
       "light {side} {level.rate}"
     }
@@ -115,6 +122,10 @@ pub fn PlainBench.run(edit self, request: Request) -> (Text, Text) {
   (line, reply)
 }
 
+fn PlainBench.mark_light_changed(edit self) {
+  if @is_counting and edit @count is some(count) { count.light_changed = true }
+}
+
 fn PlainBench.is_too_bright(self, side: Side) -> Bool {
   F64(@source) / 2.0 + F64(@arms[Int(side)].light) > 1e6
 }
@@ -132,8 +143,10 @@ fn PlainBench.start_count(edit self) -> Text {
 fn PlainBench.result_before_totals(self) -> Text {
   count = @count else return "err no_count that isn't this bench's latest count"
   if @is_counting { return "err busy count {@number} is still running" }
-  "ok count={@number} valid={yes_or_no(not count.moved and not count.tripped)}"
-    + " moved={yes_or_no(count.moved)} tripped={yes_or_no(count.tripped)} {count.settings}"
+  is_valid = not count.moved and not count.tripped and not count.light_changed
+  "ok count={@number} valid={yes_or_no(is_valid)}"
+    + " moved={yes_or_no(count.moved)} tripped={yes_or_no(count.tripped)}"
+    + " light_changed={yes_or_no(count.light_changed)} {count.settings}"
 }
 
 pub fn PlainBench.status(self, name: Str) -> Text {

@@ -61,11 +61,15 @@ pub fn delay_histogram(measurement: Measurement, axis: Axis) -> Text {
 
 // Every reply that has a count's numbers begins by saying whether they can be trusted.
 spec fn starts_with_marks(line: Str, count: Count) -> Bool {
-  marks = match (count.saw_motion, count.saw_trip) {
-    (false, false) => "valid=yes moved=no tripped=no"
-    (true, false) => "valid=no moved=yes tripped=no"
-    (false, true) => "valid=no moved=no tripped=yes"
-    (true, true) => "valid=no moved=yes tripped=yes"
+  marks = match (count.saw_motion, count.saw_trip, count.saw_light_change) {
+    (false, false, false) => "valid=yes moved=no tripped=no light_changed=no"
+    (true, false, false) => "valid=no moved=yes tripped=no light_changed=no"
+    (false, true, false) => "valid=no moved=no tripped=yes light_changed=no"
+    (true, true, false) => "valid=no moved=yes tripped=yes light_changed=no"
+    (false, false, true) => "valid=no moved=no tripped=no light_changed=yes"
+    (true, false, true) => "valid=no moved=yes tripped=no light_changed=yes"
+    (false, true, true) => "valid=no moved=no tripped=yes light_changed=yes"
+    (true, true, true) => "valid=no moved=yes tripped=yes light_changed=yes"
   }
 
   line.starts_with("ok count={count.number} {marks} ")
@@ -74,6 +78,7 @@ spec fn starts_with_marks(line: Str, count: Count) -> Bool {
 fn heading(count: Count) -> Text {
   var line = "ok count={count.number} valid={yes_or_no(count.is_valid())}"
   line += " moved={yes_or_no(count.saw_motion)} tripped={yes_or_no(count.saw_trip)}"
+  line += " light_changed={yes_or_no(count.saw_light_change)}"
   line
 }
 

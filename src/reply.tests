@@ -10,5 +10,6 @@ test "each pair's times are listed exactly, even before the count's start" {
 
   count = Count(3, 1, Settings {}, Optics(), Clock.monotonic())
   expect first_pairs(Measurement { count, correlator })
-    == "ok count=3 valid=yes moved=no tripped=no pairs=2 listed=2 times=-0.5:6.8,1234.5:1230.0"
+    == "ok count=3 valid=yes moved=no tripped=no light_changed=no pairs=2 listed=2"
+      + " times=-0.5:6.8,1234.5:1230.0"
 }

@@ -19,7 +19,7 @@ Send one command on each line, and get one line back. A reply is `ok` with any N
     > wait
     ok
     > result 1
-    ok count=1 valid=yes moved=no tripped=no light_changed=no seconds=1.000 angle_a=0.00 angle_b=0.00 delay_a=0.0 delay_b=0.0 window=20.0 singles_a=6255 singles_b=5911 pairs=3201
+    ok count=1 valid=yes moved=no tripped=no light_changed=no seconds=1.000 angle_a=0.00 angle_b=0.00 delay_a=0.0 delay_b=0.0 window=20.0 singles_a=6255 singles_b=5911 pairs=3201 source=20000 light_a=0 light_b=0
     > histogram 1 5 0.5 9
     ok count=1 valid=yes moved=no tripped=no light_changed=no start=5.0 width=0.5 included=3199 below=2 above=0 bins=0,5,141,666,1141,921,297,28,0
     > light a 2000000
@@ -43,7 +43,7 @@ Angles are in degrees, in steps of 0.01. Delays, windows and bins are in nanosec
 | `seed NUMBER` | Restarts the random numbers. The same seed and settings give the same series of counts. It starts at 1. |
 | `count SECONDS` | Starts a count of 0.001 to 60 s, in real time, and returns its number at once. |
 | `wait` | Replies when the moves and the count that are under way have ended. |
-| `result COUNT` | Gives the latest count's settings, each channel's total, and its number of pairs. |
+| `result COUNT` | Gives the latest count's settings, each channel's total, its number of pairs, and the source and stray light at its start. |
 | `pairs COUNT` | Lists the times of its first 1000 pairs as `A:B`, in ns from the count's start. |
 | `histogram COUNT START WIDTH BINS` | Sorts its pairs by delay into up to 10001 bins. A bin includes its lower edge. Pairs outside the bins are totaled in `below` and `above`. |
 

@@ -32,16 +32,19 @@ fn measure(connection: Str, seconds: Str) -> Text {
   ask(connection, "result {number}")
 }
 
+// The result of `seed 42` and `count 1` at a new bench.
+const seed_42_result: Str =
+  "ok count=1 valid=yes moved=no tripped=no light_changed=no seconds=1.000"
+    + " angle_a=0.00 angle_b=0.00 delay_a=0.0 delay_b=0.0 window=20.0 singles_a=6255 singles_b=5911"
+    + " pairs=3201 source=20000 light_a=0 light_b=0"
+
 test "the session in README.md runs as shown" with scenarios {
   with_server(() => {
     expect ask("ada", "bench ada") == "ok"
     expect ask("ada", "seed 42") == "ok"
     expect ask("ada", "count 1") == "ok count=1"
     expect ask("ada", "wait") == "ok"
-    expect ask("ada", "result 1")
-      == "ok count=1 valid=yes moved=no tripped=no light_changed=no seconds=1.000 angle_a=0.00"
-        + " angle_b=0.00 delay_a=0.0 delay_b=0.0 window=20.0 singles_a=6255 singles_b=5911"
-        + " pairs=3201"
+    expect ask("ada", "result 1") == seed_42_result
     expect ask("ada", "histogram 1 5 0.5 9")
       == "ok count=1 valid=yes moved=no tripped=no light_changed=no start=5.0 width=0.5"
         + " included=3199 below=2 above=0 bins=0,5,141,666,1141,921,297,28,0"
@@ -69,7 +72,7 @@ test "a result gives each channel its own angle, delay and total" with scenarios
     expect result
       == "ok count=1 valid=no moved=yes tripped=yes light_changed=no seconds=1.000 angle_a=12.50"
         + " angle_b=-30.00 delay_a=1.5 delay_b=-4.0 window=8.0 singles_a=0 singles_b={singles_b}"
-        + " pairs=0"
+        + " pairs=0 source=20000 light_a=2000000 light_b=0"
   })
 }
 
@@ -89,6 +92,51 @@ test "every reply about a count says what disturbed it" with scenarios {
     for line in ["result 1", "pairs 1", "histogram 1 0 1 1"] {
       expect ask("ada", line).starts_with("ok count=1 {marks} ")
     }
+  })
+}
+
+test "the same rate, a refused rate and a change after the end don't mark a count" with scenarios {
+  with_server(() => {
+    expect ask("ada", "seed 42") == "ok"
+    expect ask("ada", "count 1") == "ok count=1"
+    for line in ["source 20000", "light a 0"] { expect ask("ada", line) == "ok" }
+    expect ask("ada", "source -1").starts_with("err usage")
+    for line in ["window 5", "restart a"] { expect ask("ada", line) == "ok" }
+    expect field(ask("ada", "status"), "counting") == "yes"
+    for line in ["wait", "source 0"] { expect ask("ada", line) == "ok" }
+    expect ask("ada", "result 1") == seed_42_result
+  })
+}
+
+test "a change of light that's undone at once marks that count, and not the next" with scenarios {
+  with_server(() => {
+    expect ask("ada", "light b 500") == "ok"
+
+    // The lines are sent together, so both changes come in the count's first microsecond.
+    replies = write_bytes("ada", "count 1\nsource 0\nsource 20000\n", 1s)
+    expect replies.bytes() == "ok count=1\nok\nok\n"
+    expect ask("ada", "wait") == "ok"
+    for line in ["result 1", "pairs 1", "histogram 1 5 0.5 9"] {
+      expect ask("ada", line)
+        .starts_with("ok count=1 valid=no moved=no tripped=no light_changed=yes ")
+    }
+
+    expect ask("ada", "result 1").ends_with(" source=20000 light_a=0 light_b=500")
+    expect field(measure("ada", "0.1"), "valid") == "yes"
+  })
+}
+
+test "a result has the light from before a change that tripped a detector" with scenarios {
+  with_server(() => {
+    expect ask("ada", "count 1") == "ok count=1"
+    for line in ["light a 2000000", "wait"] { expect ask("ada", line) == "ok" }
+    first = ask("ada", "result 1")
+    expect first.starts_with("ok count=1 valid=no moved=no tripped=yes light_changed=yes ")
+    expect field(first, "light_a") == "0"
+
+    second = measure("ada", "0.1")
+    expect second.starts_with("ok count=2 valid=no moved=no tripped=yes light_changed=no ")
+    expect field(second, "light_a") == "2000000"
   })
 }
 
@@ -361,6 +409,8 @@ test "a count that races with a change of light is invalid, unless it starts in 
     expect ask("ada", "wait") == "ok"
     result = ask("ada", "result 1")
     expect field(result, "valid") == "no" or number_in(result, "pairs") == 0
+    expect field(result, "light_changed")
+      == if field(result, "source") == "0" { "no" } else { "yes" }
   })
 }
 
@@ -459,6 +509,11 @@ type Room = main | spare
 type Requests = List<Request> where it.size <= 12
 type Turns = List<(Student, Room, Requests)> where it.size <= 6
 
+fn without_totals(reply: Str) -> Text {
+  totals = ["singles_a", "singles_b", "pairs"]
+  reply.split(' ').filter(word => not totals.has(word.cut('=').0)).join(" ")
+}
+
 test "the server agrees with a plain version" (turns: Turns) with scenarios {
   with_server(() => {
     var benches = List.filled(2, PlainBench())
@@ -477,7 +532,7 @@ test "the server agrees with a plain version" (turns: Turns) with scenarios {
       })
 
       text = replies.bytes().utf8_lossy()
-      expect text.lines().map(reply => copy reply.cut_text(" singles_a=").0) == expected
+      expect text.lines().map(reply => without_totals(reply)) == expected
     }
   })
 }

@@ -35,6 +35,7 @@ type Arm {
 
 type Count {
   settings: Text,
+  light: Text,
   moved: Bool = false,
   tripped: Bool = false,
   light_changed: Bool = false,
@@ -105,7 +106,7 @@ pub fn PlainBench.run(edit self, request: Request) -> (Text, Text) {
       "wait"
     }
     :result => {
-      reply = @result_before_totals()
+      reply = @result_without_totals()
       "result {@number}"
     }
   }
@@ -134,19 +135,20 @@ fn PlainBench.start_count(edit self) -> Text {
   if @is_counting { return "err busy count {@number} is still running" }
   settings = "seconds=0.005 angle_a={@arms[0].angle}.00 angle_b={@arms[1].angle}.00"
     + " delay_a={@arms[0].delay}.0 delay_b={@arms[1].delay}.0 window={@window}.0"
-  @count = Count { settings }
+  light = "source={@source} light_a={@arms[0].light} light_b={@arms[1].light}"
+  @count = Count { settings, light }
   @is_counting = true
   @number += 1
   "ok count={@number}"
 }
 
-fn PlainBench.result_before_totals(self) -> Text {
+fn PlainBench.result_without_totals(self) -> Text {
   count = @count else return "err no_count that isn't this bench's latest count"
   if @is_counting { return "err busy count {@number} is still running" }
   is_valid = not count.moved and not count.tripped and not count.light_changed
   "ok count={@number} valid={yes_or_no(is_valid)}"
     + " moved={yes_or_no(count.moved)} tripped={yes_or_no(count.tripped)}"
-    + " light_changed={yes_or_no(count.light_changed)} {count.settings}"
+    + " light_changed={yes_or_no(count.light_changed)} {count.settings} {count.light}"
 }
 
 pub fn PlainBench.status(self, name: Str) -> Text {

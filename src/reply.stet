@@ -36,6 +36,7 @@ pub fn totals(measurement: Measurement) -> Text {
   line += " delay_a={delays.a} delay_b={delays.b} window={window}"
   line += " singles_a={correlator.singles.a} singles_b={correlator.singles.b}"
   line += " pairs={correlator.pair_count}"
+  line += " source={count.light.source} light_a={count.light.stray.a} light_b={count.light.stray.b}"
   line
 }
 

@@ -43,11 +43,13 @@ Angles are in degrees, in steps of 0.01. Delays, windows and bins are in nanosec
 | `seed NUMBER` | Restarts the random numbers. The same seed and settings give the same series of counts. It starts at 1. |
 | `count SECONDS` | Starts a count of 0.001 to 60 s, in real time, and returns its number at once. |
 | `wait` | Replies when the moves and the count that are under way have ended. |
-| `result COUNT` | Gives the latest count's settings, each channel's total, its number of pairs, and the source and stray light at its start. |
+| `result COUNT` | Gives a finished count's settings, each channel's total, its number of pairs, and the source and stray light at its start. |
 | `pairs COUNT` | Lists the times of its first 1000 pairs as `A:B`, in ns from the count's start. |
 | `histogram COUNT START WIDTH BINS` | Sorts its pairs by delay into up to 10001 bins. A bin includes its lower edge. Pairs outside the bins are totaled in `below` and `above`. |
 
 A count has `valid=no` if, at any time during it, a polarizer `moved`, a detector was `tripped`, or `source` or `light` set a rate other than the one in force (`light_changed`). You still get its numbers.
+
+A bench keeps its latest 100 counts, including one that's running. Any connection at that bench can read a finished one, even while a later one runs, so scripts can take turns at a bench without losing results.
 
 The error codes are `usage`, `busy`, `no_count`, `too_bright` and `lab_full`, and three that close the connection: `unknown`, `too_long` and `full`.
 

@@ -5,10 +5,16 @@ import ./count { Count, Delay, Length, Seed, Settings }
 import ./optics { Optics, Rate, StillTooBright, has_too_much_light }
 import ./polarizer { Angle, Polarizer }
 
+// A bench keeps this many counts, including its latest.
+pub const max_counts = 100
+
 pub type Bench {
   pub readonly optics: Optics,
   pub readonly settings: Settings = Settings {},
   pub readonly latest_count: Count? = none,
+
+  // Oldest first. Every command copies the bench, so these are shared between the copies.
+  earlier_counts: List<Frozen<Count>> = [],
 }
   // A count that isn't marked has the polarizers at its angles for every microsecond of it. A
   // polarizer only remembers its latest move, so this covers the time since that move began, and it
@@ -173,7 +179,7 @@ pub fn Bench.adjust(edit self, adjustment: Adjustment, now: MonotonicTime) fails
   if edit @latest_count is some(count) { count.observe(@optics, now) }
 }
 
-// Starts a count in place of the last one, and returns its number.
+// Starts a count, and returns its number. If the bench has no room for it, the oldest is discarded.
 pub fn Bench.start_count(edit self, length: Length, now: MonotonicTime) -> Size fails CountError {
   require now >= @latest_change()
 
@@ -211,21 +217,28 @@ pub fn Bench.start_count(edit self, length: Length, now: MonotonicTime) -> Size 
   }
 
   number = (@latest_count?.number else 0) + 1
+  if @latest_count.take() is some(finished) { @earlier_counts.push(Frozen.of(finished)) }
+  if @earlier_counts.size == max_counts { @earlier_counts.remove(0) }
   @latest_count = Count(number, length, @settings, @optics, now)
   @settings.counts_since_seed += 1
   number
 }
 
+fn Bench.kept_count(self, number: Size) -> Count? {
+  latest = try @latest_count
+  if number == latest.number { return latest }
+  earlier = try @earlier_counts.get(@earlier_counts.size - (latest.number - number))
+  earlier.value
+}
+
 // The caller names the count, so that it never gets someone else's by mistake.
 pub fn Bench.finished_count(self, number: Size, now: MonotonicTime) -> Count fails CountError {
-  claim succeeds
-    == (@latest_count is some(count) and count.number == number and now >= count.ends())
+  claim succeeds == (@kept_count(number) is some(count) and now >= count.ends())
   claim if succeeds {
-    result == @latest_count and result.number == number and now >= result.ends()
+    result == @kept_count(number) and result.number == number and now >= result.ends()
   }
 
-  count = @latest_count else fail CountError.no_such_count
-  if count.number != number { fail CountError.no_such_count }
+  count = @kept_count(number) else fail CountError.no_such_count
   if count.is_running(now) { fail CountError.running(number) }
   count
 }

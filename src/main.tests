@@ -207,9 +207,11 @@ test "a restart that races with a lamp never leaves the detector on" with scenar
   })
 }
 
-test "a count takes its time, and only the latest one has a result" with scenarios {
+const no_count: Str = "err no_count that isn't one of this bench's latest 100 counts"
+
+test "a count takes its time, and its result outlasts the next count" with scenarios {
   with_server(() => {
-    expect ask("ada", "result 1") == "err no_count that isn't this bench's latest count"
+    expect ask("ada", "result 1") == no_count
     since = checkpoint()
     expect ask("ada", "count 2.5") == "ok count=1"
     expect field(ask("max", "status"), "counting") == "yes"
@@ -220,7 +222,92 @@ test "a count takes its time, and only the latest one has a result" with scenari
       .starts_with("ok count=1 valid=yes moved=no tripped=no light_changed=no seconds=2.500")
 
     expect field(measure("max", "1"), "count") == "2"
-    expect ask("ada", "result 1").starts_with("err no_count")
+    expect ask("ada", "result 1")
+      .starts_with("ok count=1 valid=yes moved=no tripped=no light_changed=no seconds=2.500")
+  })
+}
+
+test "a finished count reads the same to everyone while a later one is disturbed" with scenarios {
+  with_server(() => {
+    for line in ["seed 42", "count 1", "wait"] { expect ask("ada", line).starts_with("ok") }
+    lines = ["pairs 1", "histogram 1 5 0.5 9"]
+    replies = lines.map(line => ask("ada", line))
+    for line in ["count 5", "rotate a 45", "light b 2000000"] {
+      expect ask("max", line).starts_with("ok")
+    }
+
+    // Only Ada's connection has worked this count out before.
+    for student in ["ada", "max"] {
+      expect ask(student, "result 1") == seed_42_result
+      expect lines.map(line => ask(student, line)) == replies
+      for line in ["result 2", "pairs 2", "histogram 2 5 0.5 9"] {
+        expect ask(student, line) == "err busy count 2 is still running"
+      }
+
+      for line in ["result 3", "result 0", "pairs 3", "histogram 0 5 0.5 9"] {
+        expect ask(student, line) == no_count
+      }
+    }
+  })
+}
+
+test "each kept count has its own numbers" with scenarios {
+  with_server(() => {
+    for line in ["seed 42", "count 1", "wait", "count 1", "wait"] {
+      expect ask("ada", line).starts_with("ok")
+    }
+
+    expect ask("ada", "result 2").contains(" singles_a=6498 singles_b=6006 pairs=3344 ")
+    expect ask("ada", "histogram 1 5 0.5 9")
+      .ends_with(" included=3199 below=2 above=0 bins=0,5,141,666,1141,921,297,28,0")
+    expect ask("ada", "histogram 2 5 0.5 9")
+      .ends_with(" included=3341 below=2 above=1 bins=0,10,154,641,1193,1001,310,32,0")
+  })
+}
+
+test "a bench keeps 100 counts with the running one, and a refused count discards none"
+    with scenarios {
+  with_server(() => {
+    results = List.filled_by(100, _ => measure("ada", "0.001"))
+    expect ask("ada", "result 1") == results[0]
+    expect results[0].starts_with("ok count=1 ")
+
+    expect ask("ada", "count 5") == "ok count=101"
+    for line in ["result 1", "pairs 1", "histogram 1 0 1 1"] { expect ask("ada", line) == no_count }
+    expect ask("ada", "count 1") == "err busy count 101 is still running"
+    expect ask("ada", "result 2") == results[1] and ask("ada", "result 100") == results[99]
+
+    expect ask("ada", "wait") == "ok"
+    expect ask("ada", "count 1") == "ok count=102"
+    expect ask("max", "result 2") == no_count
+    for number in 3..=100 { expect ask("max", "result {number}") == results[number - 1] }
+  })
+}
+
+// Takes a count as soon as the bench is free, and returns its result.
+fn measure_in_turn(connection: Str, seconds: Str) -> Text {
+  loop {
+    reply = ask(connection, "count {seconds}")
+    expect ask(connection, "wait") == "ok"
+    if not reply.starts_with("err busy") {
+      return ask(connection, "result {field(reply, "count")}")
+    }
+  }
+}
+
+test "scripts that take turns at a bench each get all of their own results" with scenarios {
+  with_server(() => {
+    lengths = ["0.011", "0.012"]
+    results = simulate(only: [], () => tasks.map_index(2, i => {
+      List.filled_by(20, _ => measure_in_turn("client-{i}", lengths[i]))
+    }))
+
+    for i, own in results {
+      expect own.all(result => field(result, "seconds") == lengths[i])
+    }
+
+    numbers = results.flat_map(own => own.map(result => number_in(result, "count")))
+    expect numbers.sorted() == List.filled_by(40, i => i + 1)
   })
 }
 
@@ -520,7 +607,7 @@ test "the server agrees with a plain version" (turns: Turns) with scenarios {
     for (student, room, requests) in turns {
       edit bench = benches[Int(room)]
       var lines = "bench {room}\n", expected: List<Text> = ["ok"]
-      for request in requests + [:wait, :result] {
+      for request in requests + [:result(1), :wait, :result(0)] {
         (line, reply) = bench.run(request)
         lines += "{line}\nstatus\n"
         expected.extend([reply, bench.status(room.name)])

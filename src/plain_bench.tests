@@ -13,6 +13,9 @@ pub table Level | rate: Int {
   over          | 2_000_001
 }
 
+// How far a number is before the latest count's. At -1, it's the next count's.
+pub type Age = Int where -1 <= it <= 3
+
 pub type Request =
   | rotate(Side, Small)
   | source(Level)
@@ -23,7 +26,7 @@ pub type Request =
   | seed(Small)
   | count
   | wait
-  | result
+  | result(Age)
 
 type Arm {
   angle: Int = 0,
@@ -46,8 +49,7 @@ pub type PlainBench {
   source: Int = 20_000,
   window: Int = 20,
   seed: Int = 1,
-  number: Int = 0,
-  count: Count? = none,
+  counts: List<Count> = [],  // all that were ever started
   is_counting: Bool = false,
 }
 
@@ -105,9 +107,10 @@ pub fn PlainBench.run(edit self, request: Request) -> (Text, Text) {
       @settle()
       "wait"
     }
-    :result => {
-      reply = @result_without_totals()
-      "result {@number}"
+    :result(age) => {
+      number = max(@counts.size - age, 0)
+      reply = @result_without_totals(number)
+      "result {number}"
     }
   }
 
@@ -115,7 +118,7 @@ pub fn PlainBench.run(edit self, request: Request) -> (Text, Text) {
     if @is_too_bright(side) { @arms[Int(side)].is_tripped = true }
   }
 
-  if @is_counting and edit @count is some(count) {
+  if @is_counting and edit @counts.last() is some(count) {
     if @arms.any(arm => arm.angle != arm.target) { count.moved = true }
     if @arms.any(arm => arm.is_tripped) { count.tripped = true }
   }
@@ -124,7 +127,7 @@ pub fn PlainBench.run(edit self, request: Request) -> (Text, Text) {
 }
 
 fn PlainBench.mark_light_changed(edit self) {
-  if @is_counting and edit @count is some(count) { count.light_changed = true }
+  if @is_counting and edit @counts.last() is some(count) { count.light_changed = true }
 }
 
 fn PlainBench.is_too_bright(self, side: Side) -> Bool {
@@ -132,27 +135,30 @@ fn PlainBench.is_too_bright(self, side: Side) -> Bool {
 }
 
 fn PlainBench.start_count(edit self) -> Text {
-  if @is_counting { return "err busy count {@number} is still running" }
+  if @is_counting { return "err busy count {@counts.size} is still running" }
   settings = "seconds=0.005 angle_a={@arms[0].angle}.00 angle_b={@arms[1].angle}.00"
     + " delay_a={@arms[0].delay}.0 delay_b={@arms[1].delay}.0 window={@window}.0"
   light = "source={@source} light_a={@arms[0].light} light_b={@arms[1].light}"
-  @count = Count { settings, light }
+  @counts.push(Count { settings, light })
   @is_counting = true
-  @number += 1
-  "ok count={@number}"
+  "ok count={@counts.size}"
 }
 
-fn PlainBench.result_without_totals(self) -> Text {
-  count = @count else return "err no_count that isn't this bench's latest count"
-  if @is_counting { return "err busy count {@number} is still running" }
+fn PlainBench.result_without_totals(self, number: Int) -> Text {
+  if number < 1 or number > @counts.size or number <= @counts.size - 100 {
+    return "err no_count that isn't one of this bench's latest 100 counts"
+  }
+
+  if @is_counting and number == @counts.size { return "err busy count {number} is still running" }
+  count = @counts[number - 1]
   is_valid = not count.moved and not count.tripped and not count.light_changed
-  "ok count={@number} valid={yes_or_no(is_valid)}"
+  "ok count={number} valid={yes_or_no(is_valid)}"
     + " moved={yes_or_no(count.moved)} tripped={yes_or_no(count.tripped)}"
     + " light_changed={yes_or_no(count.light_changed)} {count.settings} {count.light}"
 }
 
 pub fn PlainBench.status(self, name: Str) -> Text {
-  var line = "ok bench={name} count={@number} counting={yes_or_no(@is_counting)}"
+  var line = "ok bench={name} count={@counts.size} counting={yes_or_no(@is_counting)}"
   line += " seed={@seed} source={@source} window={@window}.0"
   for side in Side.all {
     arm = @arms[Int(side)]

@@ -1,6 +1,6 @@
 // The wording of replies. Each is one line: `ok` and any NAME=VALUE fields, or `err`, a code and a
 // sentence.
-import ./bench { Bench, CountError }
+import ./bench { Bench, CountError, max_counts }
 import ./channel { Channel }
 import ./command { ParseError, Verb }
 import ./count { Count, Settings }
@@ -86,7 +86,7 @@ fn heading(count: Count) -> Text {
 pub fn count_error(error: CountError) -> Text {
   match error {
     :running(number) => "err busy count {number} is still running"
-    :no_such_count => "err no_count that isn't this bench's latest count"
+    :no_such_count => "err no_count that isn't one of this bench's latest {max_counts} counts"
   }
 }
 

@@ -1,3 +1,5 @@
+import ./bench { CountError }
+
 fn Lab.seed_of(edit self, name: BenchName, now: MonotonicTime) -> Int {
   @use_bench(name, now, (edit bench) => bench.settings.seed)
 }
@@ -19,4 +21,21 @@ test "a full lab refuses new names, until some benches have been unused for a da
   expect lab.seed_of("newcomer", later) == 1
   expect lab.seed_of("bench-0", later) == 7 and lab.seed_of("main", later) == 7
   expect lab.seed_of("bench-2", later) == 1
+}
+
+test "a bench that's cleared away takes its counts with it" {
+  start = Clock.monotonic()
+  var lab = Lab()
+  for now in [start, start + 1s] {
+    _ = lab.use_bench("ada", now, (edit bench) => bench.start_count(1, now))
+  }
+
+  for i in 0..998 { _ = lab.seed_of("bench-{i}", start) }
+  later = start + 25h
+  _ = lab.seed_of("newcomer", later)
+  expect lab.use_bench(
+    "ada",
+    later,
+    (edit bench) => bench.finished_count(each(1, 2), later),
+  ) fails CountError.no_such_count
 }

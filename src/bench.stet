@@ -13,8 +13,9 @@ pub type Bench {
   pub readonly settings: Settings = Settings {},
   pub readonly latest_count: Count? = none,
 
-  // Oldest first. Every command copies the bench, so these are shared between the copies.
-  earlier_counts: List<Frozen<Count>> = [],
+  // Oldest first. Every command copies the bench, and a new count copies this list, so both the
+  // list and its counts are shared between copies.
+  earlier_counts: Frozen<List<Frozen<Count>>> = Frozen.of([]),
 }
   // A count that isn't marked has the polarizers at its angles for every microsecond of it. A
   // polarizer only remembers its latest move, so this covers the time since that move began, and it
@@ -217,8 +218,12 @@ pub fn Bench.start_count(edit self, length: Length, now: MonotonicTime) -> Size 
   }
 
   number = (@latest_count?.number else 0) + 1
-  if @latest_count.take() is some(finished) { @earlier_counts.push(Frozen.of(finished)) }
-  if @earlier_counts.size == max_counts { @earlier_counts.remove(0) }
+  if @latest_count.take() is some(finished) {
+    var earlier = @earlier_counts.value + [Frozen.of(finished)]
+    if earlier.size == max_counts { earlier.remove(0) }
+    @earlier_counts = Frozen.of(earlier)
+  }
+
   @latest_count = Count(number, length, @settings, @optics, now)
   @settings.counts_since_seed += 1
   number

@@ -2,7 +2,7 @@
 import ./channel { Both, Channel }
 import ./correlator { Window }
 import ./count { Count, Delay, Length, Seed, Settings }
-import ./optics { Optics, Rate, StillTooBright, has_too_much_light }
+import ./optics { Light, Optics, Rate, StillTooBright, has_too_much_light }
 import ./polarizer { Angle, Polarizer }
 
 // A bench keeps this many counts, including its latest.
@@ -16,6 +16,8 @@ pub type Bench {
   // Oldest first. Every command copies the bench, and a new count copies this list, so both the
   // list and its counts are shared between copies.
   earlier_counts: Frozen<List<Frozen<Count>>> = Frozen.of([]),
+
+  last_adjusted: MonotonicTime = MonotonicTime.distant_past(),
 }
   // A count that isn't marked has the polarizers at its angles for every microsecond of it. A
   // polarizer only remembers its latest move, so this covers the time since that move began, and it
@@ -24,6 +26,11 @@ pub type Bench {
     every channel: Channel {
       holds_still(@optics.arms.at(channel).polarizer, count.angles.at(channel), count)
     }
+  }
+
+  // Until a count ends, either the light is still what it started with, or the count is marked.
+  claim if @latest_count is some(count) and @last_adjusted < count.ends() {
+    count.saw_light_change or is_lit_by(@optics, count.light)
   }
 
   // The marks are true of the optics that a count's numbers are worked out from.
@@ -45,9 +52,24 @@ spec fn has_true_marks(count: Count) -> Bool {
     every channel: Channel {
       arm = count.optics_at(ms).arms.at(channel)
       (count.saw_trip or not arm.is_tripped)
+        and (count.saw_light_change or is_lit_by(count.optics_at(ms), count.light))
         and (count.saw_motion
           or arm.polarizer.angle_at(count.time_at(ms)) == count.angles.at(channel))
     }
+  }
+}
+
+spec fn is_lit_by(optics: Optics, light: Light) -> Bool {
+  optics.pair_rate == light.source
+    and optics.arms.a.stray_light == light.stray.a
+    and optics.arms.b.stray_light == light.stray.b
+}
+
+spec fn sets_another_rate(adjustment: Adjustment, optics: Optics) -> Bool {
+  match adjustment {
+    :source(rate) => rate != optics.pair_rate
+    :light(channel, rate) => rate != optics.arms.at(channel).stray_light
+    else => false
   }
 }
 
@@ -72,11 +94,12 @@ pub type Adjustment =
 
 pub fn Bench.new() -> Bench { Bench { optics: Optics() } }
 
-// Returns when a move last began or the count last changed. The rules rely on time never going back
-// before it.
+// Returns when the bench was last adjusted, a move last began or the count last changed. The rules
+// rely on time never going back before it.
 fn Bench.latest_change(self) -> MonotonicTime {
   latest_move = max(@optics.arms.a.polarizer.started, @optics.arms.b.polarizer.started)
-  if @latest_count is some(count) { max(latest_move, count.last_observed) } else { latest_move }
+  latest = max(latest_move, @last_adjusted)
+  if @latest_count is some(count) { max(latest, count.last_observed) } else { latest }
 }
 
 pub fn Bench.adjust(edit self, adjustment: Adjustment, now: MonotonicTime) fails StillTooBright {
@@ -133,13 +156,14 @@ pub fn Bench.adjust(edit self, adjustment: Adjustment, now: MonotonicTime) fails
     else => old @settings
   }
 
-  // A count keeps its time and the settings that it started with.
+  // A count keeps its time, and the settings and the light that it started with.
   claim if old @latest_count is some(was) {
     @latest_count is some(count)
       and count.started == was.started
       and count.length == was.length
       and count.settings == was.settings
       and count.angles == was.angles
+      and count.light == was.light
   } else {
     @latest_count is none
   }
@@ -162,6 +186,8 @@ pub fn Bench.adjust(edit self, adjustment: Adjustment, now: MonotonicTime) fails
       and count.number == was.number
       and count.saw_motion == (was.saw_motion or is_any_moving(@optics, now))
       and count.saw_trip == (was.saw_trip or is_any_tripped(@optics))
+      and count.saw_light_change
+        == (was.saw_light_change or sets_another_rate(adjustment, old @optics))
   }
 
   match adjustment {
@@ -177,6 +203,7 @@ pub fn Bench.adjust(edit self, adjustment: Adjustment, now: MonotonicTime) fails
     }
   }
 
+  @last_adjusted = now
   if edit @latest_count is some(count) { count.observe(@optics, now) }
 }
 
@@ -190,6 +217,7 @@ pub fn Bench.start_count(edit self, length: Length, now: MonotonicTime) -> Size 
       and count.number == result
       and count.saw_motion == is_any_moving(@optics, now)
       and count.saw_trip == is_any_tripped(@optics)
+      and not count.saw_light_change
   }
 
   claim if fails { self == old self }
@@ -201,6 +229,7 @@ pub fn Bench.start_count(edit self, length: Length, now: MonotonicTime) -> Size 
       and count.started == now
       and count.length == length
       and count.settings == old @settings
+      and is_lit_by(@optics, count.light)
       and every ms: Size { count.optics_at(ms) == @optics }
       and every channel: Channel {
         count.angles.at(channel) == @optics.arms.at(channel).polarizer.angle_at(now)

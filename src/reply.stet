@@ -7,7 +7,7 @@ import ./count { Count, Settings }
 import ./detector { Nanoseconds }
 import ./histogram { Axis, Histogram }
 import ./measurement { Measurement }
-import ./optics { StillTooBright }
+import ./optics { Light, StillTooBright }
 
 pub fn status(name: Str, bench: Bench, now: MonotonicTime) -> Text {
   is_counting = bench.latest_count is some(count) and count.is_running(now)
@@ -28,6 +28,7 @@ pub fn status(name: Str, bench: Bench, now: MonotonicTime) -> Text {
 
 pub fn totals(measurement: Measurement) -> Text {
   claim starts_with_marks(result, measurement.count)
+  claim ends_with_light(result, measurement.count.light)
 
   Measurement { count, correlator } = measurement
   Settings { window, delays, .. } = count.settings
@@ -74,6 +75,10 @@ spec fn starts_with_marks(line: Str, count: Count) -> Bool {
   }
 
   line.starts_with("ok count={count.number} {marks} ")
+}
+
+spec fn ends_with_light(line: Str, light: Light) -> Bool {
+  line.ends_with(" source={light.source} light_a={light.stray.a} light_b={light.stray.b}")
 }
 
 fn heading(count: Count) -> Text {

@@ -36,6 +36,16 @@ pub type Bench {
   // The marks are true of the optics that a count's numbers are worked out from.
   claim if @latest_count is some(count) { has_true_marks(count) }
 
+  // The 99 counts before the latest are kept, in order, and they had all ended when it started.
+  claim if @latest_count is some(latest) {
+    @earlier_counts.size == min(latest.number - 1, 99) and every at in 0..@earlier_counts.size {
+      @earlier_counts[at].number == latest.number - @earlier_counts.size + at
+        and @earlier_counts[at].ends() <= latest.started
+    }
+  } else {
+    @earlier_counts.is_empty()
+  }
+
   // Only an adjustment touches the light, the polarizers or the detectors.
   claim every method except [adjust] { @optics == old @optics }
 
@@ -70,6 +80,21 @@ spec fn sets_another_rate(adjustment: Adjustment, optics: Optics) -> Bool {
     :source(rate) => rate != optics.pair_rate
     :light(channel, rate) => rate != optics.arms.at(channel).stray_light
     else => false
+  }
+}
+
+spec fn is_among_latest_100(number: Int, bench: Bench) -> Bool {
+  bench.latest_count is some(latest) and max(latest.number - 100, 0) < number <= latest.number
+}
+
+// Each count that could be read from `before` can be read from `after` just as it was, unless 100
+// newer ones have been started.
+spec fn keeps_finished_counts(before: Bench, after: Bench, now: MonotonicTime) -> Bool {
+  every number: Size {
+    if before.kept_count(number) is some(count) and now >= count.ends() {
+      after.kept_count(number) == count
+        or (after.latest_count is some(latest) and latest.number >= number + 100)
+    }
   }
 }
 
@@ -180,6 +205,8 @@ pub fn Bench.adjust(edit self, adjustment: Adjustment, now: MonotonicTime) fails
     @latest_count == was
   }
 
+  claim keeps_finished_counts(old self, self, now)
+
   // A running count is marked exactly when there's cause, and it keeps its marks.
   claim if succeeds and old @latest_count is some(was) and was.is_running(now) {
     @latest_count is some(count)
@@ -221,6 +248,7 @@ pub fn Bench.start_count(edit self, length: Length, now: MonotonicTime) -> Size 
   }
 
   claim if fails { self == old self }
+  claim keeps_finished_counts(old self, self, now)
 
   // It runs from now for as long as was asked, under a new number and with the bench's settings.
   claim if succeeds {
@@ -259,6 +287,9 @@ pub fn Bench.start_count(edit self, length: Length, now: MonotonicTime) -> Size 
 }
 
 fn Bench.kept_count(self, number: Size) -> Count? {
+  claim (result is not none) == is_among_latest_100(number, self)
+  claim if result is some(count) { count.number == number }
+
   latest = try @latest_count
   if number == latest.number { return latest }
   earlier = try @earlier_counts.get(@earlier_counts.size - (latest.number - number))
@@ -270,6 +301,12 @@ pub fn Bench.finished_count(self, number: Size, now: MonotonicTime) -> Count fai
   claim succeeds == (@kept_count(number) is some(count) and now >= count.ends())
   claim if succeeds {
     result == @kept_count(number) and result.number == number and now >= result.ends()
+  }
+
+  // Of the latest 100, only a count that's running is refused, and that can only be the latest.
+  claim (fails CountError.no_such_count) == not is_among_latest_100(number, self)
+  claim if @latest_count is some(latest) and now >= latest.started {
+    (fails CountError.running(_)) == (number == latest.number and latest.is_running(now))
   }
 
   count = @kept_count(number) else fail CountError.no_such_count

@@ -17,10 +17,10 @@ try:
 
     for command in ["source 2000000", "window 500", "count 60", "wait"]:
         ask(command)
-    result = ask("result 1")
-    assert result["valid"] == "yes" and int(result["pairs"]) > 20_000_000, result
+    longest = ask("result 1")
+    assert longest["valid"] == "yes" and int(longest["pairs"]) > 20_000_000, longest
     bins = ask("histogram 1 -500 0.1 10001")["bins"].split(",")
-    assert sum(map(int, bins)) == int(result["pairs"])
+    assert sum(map(int, bins)) == int(longest["pairs"])
     assert len(ask("pairs 1")["times"].split(",")) == 1000
 
     # With one detector off, the other's detections must not pile up past the connection's memory.
@@ -28,6 +28,12 @@ try:
         ask(command)
     result = ask("result 2")
     assert int(result["singles_a"]) > 5_000_000 and result["singles_b"] == "0", result
+
+    # The longest count is worked out again as the oldest of 100, while the newest is running.
+    for command in ["count 0.001", "wait"] * 97 + ["count 60", "source 0"]:
+        ask(command)
+    assert ask("result 1") == longest
+    assert sum(map(int, ask("histogram 1 -500 0.1 10001")["bins"].split(","))) == int(longest["pairs"])
     print("passed")
 finally:
     server.terminate()

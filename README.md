@@ -5,7 +5,12 @@ A TCP server that stands in for an optics table, so that students can write thei
     stet build
     tmp/main --listen 127.0.0.1:5025
 
-In another terminal, `python3 examples/bell.py 5025` finds the cable delay and runs a Bell test, in about half a minute. It takes a new bench, unless you name one after the port. Nobody signs in and nothing is saved, so keep the server on a network that you trust.
+In another terminal, `python3 examples/bell.py 5025` finds the cable delay and runs a Bell test, in about half a minute. It takes a new bench, unless you name one after the port.
+
+Nobody signs in, there are no quotas and nothing is saved, so keep the server on a network that you trust. One caller can use up its:
+- **benches,** by taking all 1000, which keeps new names out for 24 hours.
+- **time,** by asking for long, bright results, which slows everyone else's.
+- **memory,** by adjusting benches throughout their counts. A bench that keeps 100 counts of 60 s, each adjusted every 10 ms, holds about 65 MB.
 
 ## A session
 Send one command on each line, and get one line back. A reply is `ok` with any NAME=VALUE fields, or `err` with a code and a sentence.
@@ -68,20 +73,21 @@ Both photons of a pair pass with probability (1 + 0.97 cos 2(α − β)) / 4, an
 Proved for all inputs, and where each proof stops:
 - **Pairs.** No detection is in two pairs. Each pair is one detection from each channel, within the count's window, and the listed pairs are the first that were counted. It's only tested that each detection reaches the matching once, and that no matching would find more pairs.
 - **Histograms.** Each bin has exactly the pairs whose delay is in it. The bins total `included`, `below` has the pairs before them, and `above` has the rest. Writing those numbers in the reply is only tested.
-- **Marks.** A count is marked `moved` if a polarizer is moving when it starts or after any adjustment during it, and never otherwise. The same goes for `tripped`. A mark is never cleared. A count without `moved` had both polarizers at its starting angles throughout, and one without `tripped` had both detectors on. The replies to `result`, `pairs` and `histogram` each begin with those marks, and say `valid=yes` exactly when there are none. The rest of each reply is only tested.
+- **Marks.** A count is marked `moved` if a polarizer is moving when it starts or after any adjustment during it, and never otherwise. The same goes for `tripped`. It's marked `light_changed` if `source` or `light` sets a rate other than the one in force while it runs, and never otherwise. A mark is never cleared. A count without `moved` had both polarizers at its starting angles throughout, one without `tripped` had both detectors on, and one without `light_changed` had its starting source and stray light. The replies to `result`, `pairs` and `histogram` each begin with those marks, and say `valid=yes` exactly when there are none. The reply to `result` ends with the source and the stray light from the count's start. The rest of each reply is only tested.
+- **Kept counts.** A bench has exactly the counts with its 100 highest numbers, each under its own number, and refuses only the one that's running. What a finished count recorded stays the same through any adjustment or new count, until 100 newer ones have started. A refused `count` changes nothing. It's only tested that the same record gives the same reply, word for word, on any connection, including one that has read it before.
 - **Trips.** On a bench, the source and the stray light stay as a caller last set them. A detector trips exactly when they're too much for it. Only its own restart turns it back on, and that's refused exactly while there's too much light.
 - **Dead time.** A detector misses a photon exactly when it comes within 50 ns after the last one that it reported. It's only tested that every photon goes through its channel's detector.
 - **Settings.** A polarizer only turns when it's told to, and nears its target at 50° a second, however often it's redirected. The window, the delays and the seed stay as they were set, and a count keeps those that it started with.
 - **Changes during a count.** Each 10 ms of a count is worked out from the angles, the light and the detectors as they were at the start of that 10 ms. Turning those into photons is only tested.
 - **Benches.** Using one bench doesn't change another, except that a new name may clear some away in a full lab. A command makes no adjustment and starts no count other than the one that it asks for. It's only tested which benches are cleared, that a command is read correctly and carried out at the caller's bench, and that its reply is about the right count.
 
-Checked at run time: the proofs about time rely on the clock not going back before a bench's latest move or its count's latest change. That's checked at each adjustment and each new count.
+Checked at run time: the proofs about time rely on the clock not going back before a bench's latest adjustment or the start of its latest count. That's checked at each adjustment and each new count.
 
 Also only tested:
 - The physics, against textbook formulas and a Bell test.
 - That a seed repeats its counts, at any bench. The session above is tested word for word.
 - A count's totals and pairs under generated moves and trips, against a plain version that shares the photon generator. Another test has a pair right on the boundary between two 10 ms slices.
 - The replies to generated commands, against a plain version of a bench.
-- `wait`, the limits on lines and idle time, and clients that race.
+- `wait`, the limits on lines and idle time, and clients that race or take turns.
 
-`slow/longest_count.py tmp/main` tries the longest and brightest count, whose result takes about 3 s to work out.
+`slow/longest_count.py tmp/main` tries the longest and brightest count, whose result takes about 3 s to work out, and reads it again as the oldest of 100.

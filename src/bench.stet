@@ -17,6 +17,7 @@ pub type Bench {
   // list and its counts are shared between copies.
   earlier_counts: Frozen<List<Frozen<Count>>> = Frozen.of([]),
 
+  // This lets the claims tell a change of light during a count from one after its end.
   last_adjusted: MonotonicTime = MonotonicTime.distant_past(),
 }
   // A count that isn't marked has the polarizers at its angles for every microsecond of it. A

@@ -107,7 +107,7 @@ spec fn is_any_tripped(optics: Optics) -> Bool {
   any channel: Channel { optics.arms.at(channel).is_tripped }
 }
 
-pub type CountError = running(number: Size) | no_such_count
+pub type CountError = running(number: Size) | stopped(number: Size) | no_such_count
 
 pub type Adjustment =
   | rotate(Channel, Angle)
@@ -275,7 +275,7 @@ pub fn Bench.start_count(edit self, length: Length, now: MonotonicTime) -> Size 
     fail CountError.running(count.number)
   }
 
-  number = (@latest_count?.number else 0) + 1
+  number = @latest_number() + 1
   if @latest_count.take() is some(finished) {
     var earlier = @earlier_counts.value + [Frozen.of(finished)]
     if earlier.size == max_counts { earlier.remove(0) }
@@ -285,6 +285,13 @@ pub fn Bench.start_count(edit self, length: Length, now: MonotonicTime) -> Size 
   @latest_count = Count(number, length, @settings, @optics, now)
   @settings.counts_since_seed += 1
   number
+}
+
+// Ends the count that's running, if there is one.
+pub fn Bench.stop_count(edit self, now: MonotonicTime) {
+  require now >= @latest_change()
+
+  if edit @latest_count is some(count) { count.stop(now) }
 }
 
 fn Bench.kept_count(self, number: Size) -> Count? {
@@ -299,12 +306,14 @@ fn Bench.kept_count(self, number: Size) -> Count? {
 
 // The caller names the count, so that it never gets someone else's by mistake.
 pub fn Bench.finished_count(self, number: Size, now: MonotonicTime) -> Count fails CountError {
-  claim succeeds == (@kept_count(number) is some(count) and now >= count.ends())
+  claim succeeds
+    == (@kept_count(number) is some(count) and now >= count.ends() and not count.is_stopped)
   claim if succeeds {
     result == @kept_count(number) and result.number == number and now >= result.ends()
   }
 
-  // Of the latest 100, only a count that's running is refused, and that can only be the latest.
+  // Of the latest 100, only a count that's stopped or running is refused, and only the latest can
+  // be running.
   claim (fails CountError.no_such_count) == not is_among_latest_100(number, self)
   claim if @latest_count is some(latest) and now >= latest.started {
     (fails CountError.running(_)) == (number == latest.number and latest.is_running(now))
@@ -312,11 +321,13 @@ pub fn Bench.finished_count(self, number: Size, now: MonotonicTime) -> Count fai
 
   count = @kept_count(number) else fail CountError.no_such_count
   if count.is_running(now) { fail CountError.running(number) }
+  if count.is_stopped { fail CountError.stopped(number) }
   count
 }
 
-// Returns the time by which the moves and the count that have been started will all have ended.
-pub fn Bench.busy_until(self) -> MonotonicTime {
-  motors_stop = max(@optics.arms.a.polarizer.arrives(), @optics.arms.b.polarizer.arrives())
-  if @latest_count is some(count) { max(motors_stop, count.ends()) } else { motors_stop }
+// Returns 0 before the first count.
+pub fn Bench.latest_number(self) -> Size { @latest_count?.number else 0 }
+
+pub fn Bench.moves_end(self) -> MonotonicTime {
+  max(@optics.arms.a.polarizer.arrives(), @optics.arms.b.polarizer.arrives())
 }

@@ -61,3 +61,17 @@ test "a change of light marks a count from its first microsecond to its last, ho
   count = bench.count_number(number)
   expect count.saw_light_change == is_marked and count.is_valid() == not is_marked
 }
+
+test "a stop ends a count up to its last microsecond, and the next can start at once" {
+  (pause, is_stopped) = each((0us, true), (1s - 1us, true), (1s, false))
+  start = Clock.monotonic()
+  var bench = Bench()
+  number = bench.start_count(1, start)
+  bench.stop_count(start + pause)
+  expect bench.start_count(1, start + pause) == 2
+  if is_stopped {
+    expect bench.count_number(number) fails :stopped(1)
+  } else {
+    expect bench.count_number(number).is_valid()
+  }
+}

@@ -18,6 +18,7 @@ pub type Command =
   | result(number: Size)
   | pairs(number: Size)
   | histogram(number: Size, axis: Axis)
+  | stop
 
 pub table Verb | usage: Str {
   status       | "status"
@@ -34,6 +35,7 @@ pub table Verb | usage: Str {
   result       | "result COUNT"
   pairs        | "pairs COUNT"
   histogram    | "histogram COUNT START_NS (-500 to 500) WIDTH_NS (0.1 to 2000) BINS (1 to 10001)"
+  stop         | "stop"
 }
 
 pub type ParseError = unknown_command | bad_arguments(Verb)
@@ -63,6 +65,7 @@ fn parse_arguments(verb: Verb, arguments: [Str]) -> Command? {
 
       :histogram(try Size.of(try number.to_int()), axis)
     }
+    (:stop, []) => :stop
     else => :adjust(try parse_adjustment(verb, arguments))
   }
 }
@@ -111,5 +114,6 @@ expect parse("histogram 1 0 1 10002") fails :bad_arguments(:histogram)
 expect parse("bench Jürgen") fails :bad_arguments(:bench)
 expect parse("bench {"x".repeat(33)}") fails :bad_arguments(:bench)
 expect parse("status now") fails :bad_arguments(:status)
+expect parse("stop 1") fails :bad_arguments(:stop)
 expect parse("spin a 0") fails :unknown_command
 expect parse([0xff]) fails :unknown_command

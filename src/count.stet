@@ -38,6 +38,7 @@ pub type Count {
   pub readonly saw_trip: Bool = false,
   pub readonly saw_light_change: Bool = false,
   pub readonly last_observed: MonotonicTime,
+  pub readonly is_stopped: Bool = false,  // If so, it ended when it was last observed.
   phases: List<Phase>,
 }
   // The phases are in order from the count's start, and none is after the next slice's start.
@@ -95,13 +96,17 @@ fn Count.next_slice_ms(self, time: MonotonicTime) -> Int {
   (time - @started).round_up(Duration.from_ms(slice_ms)).ms()
 }
 
-pub fn Count.ends(self) -> MonotonicTime { @started + Duration.from_ms(@length.units) }
+pub fn Count.ends(self) -> MonotonicTime {
+  if @is_stopped { @last_observed } else { @time_at(@length.units) }
+}
 
 pub fn Count.is_running(self, now: MonotonicTime) -> Bool {
   // The bench's claims rest on this, so it's tied to the count's length.
-  claim if now < MonotonicTime.distant_future() {
+  claim if not @is_stopped and now < MonotonicTime.distant_future() {
     result == ((now - @started).micros() < 1000 * @length.units)
   }
+
+  claim if @is_stopped and now >= @last_observed { not result }
 
   now < @ends()
 }
@@ -133,6 +138,15 @@ pub fn Count.observe(edit self, optics: Optics, now: MonotonicTime) {
   from_ms = @next_slice_ms(now)
   if @phases.last()?.from_ms == from_ms { @phases.pop() }
   @phases.push(Phase { from_ms, optics })
+}
+
+// Ends the count early, if it's running.
+pub fn Count.stop(edit self, now: MonotonicTime) {
+  require now >= @last_observed
+
+  if not @is_running(now) { return }
+  @last_observed = now
+  @is_stopped = true
 }
 
 pub fn Count.optics_at(self, elapsed_ms: Size) -> Optics {

@@ -327,6 +327,43 @@ test "a wait lasts for the slower polarizer, and not for what starts after it" w
   })
 }
 
+test "a stopped count keeps its number and its place in the series, and can't be read"
+    with scenarios {
+  with_server(() => {
+    for line in ["stop", "seed 42", "count 60"] { expect ask("ada", line).starts_with("ok") }
+    for _ in 0..2 { expect ask("max", "stop") == "ok" }
+    expect ask("ada", "status").contains(" count=1 counting=no ")
+    second = measure("ada", "1")
+    expect second.starts_with("ok count=2 valid=yes ")
+    expect second.contains(" singles_a=6498 singles_b=6006 pairs=3344 ")
+
+    expect ask("max", "stop") == "ok"
+    expect ask("max", "result 2") == second
+    for line in ["result 1", "pairs 1", "histogram 1 0 1 1"] {
+      expect ask("ada", line) == "err stopped count 1 was stopped before its end"
+    }
+  })
+}
+
+// Listens for the reply to a `wait` that was sent earlier, and returns about 100 ms after it comes.
+fn finish_waiting(connection: Str) {
+  reply = write_bytes_until(connection, "", 1h, so_far => so_far.bytes().ends_with("\n"))
+  expect reply.bytes() == "ok\n"
+}
+
+test "after a stop, a wait lasts for its moves, and not for the next count" with scenarios {
+  (angle, ms) = each((0, 1000), (150, 3000))
+  with_server(() => {
+    since = checkpoint()
+    _ = write_bytes("ada", "rotate b {angle}\ncount 60\nwait\n", 1s)
+    wait(900ms)
+    expect write_bytes("max", "stop\ncount 60\nrotate a 360\n", 1s).bytes()
+      == "ok\nok count=2\nok\n"
+    finish_waiting("ada")
+    expect ms <= checkpoint().at - since.at < ms + 500
+  })
+}
+
 // Returns the part of a result that comes after the count's number.
 fn numbers_of(result: Str) -> Text {
   result.cut_text("valid=").1 else panic("not a result: {result}")

@@ -27,6 +27,7 @@ pub type Request =
   | count
   | wait
   | result(Age)
+  | stop
 
 type Arm {
   angle: Int = 0,
@@ -42,6 +43,7 @@ type Count {
   moved: Bool = false,
   tripped: Bool = false,
   light_changed: Bool = false,
+  stopped: Bool = false,
 }
 
 pub type PlainBench {
@@ -112,6 +114,11 @@ pub fn PlainBench.run(edit self, request: Request) -> (Text, Text) {
       reply = @result_without_totals(number)
       "result {number}"
     }
+    :stop => {
+      if @is_counting and edit @counts.last() is some(count) { count.stopped = true }
+      @is_counting = false
+      "stop"
+    }
   }
 
   for side in Side.all {
@@ -151,6 +158,10 @@ fn PlainBench.result_without_totals(self, number: Int) -> Text {
 
   if @is_counting and number == @counts.size { return "err busy count {number} is still running" }
   count = @counts[number - 1]
+  if count.stopped {
+    return "err stopped count {number} was stopped before its end"
+  }
+
   is_valid = not count.moved and not count.tripped and not count.light_changed
   "ok count={number} valid={yes_or_no(is_valid)}"
     + " moved={yes_or_no(count.moved)} tripped={yes_or_no(count.tripped)}"

@@ -12,7 +12,7 @@ import ./optics { Light, StillTooBright }
 pub fn status(name: Str, bench: Bench, now: MonotonicTime) -> Text {
   is_counting = bench.latest_count is some(count) and count.is_running(now)
   var line = "ok bench={name}"
-  line += " count={bench.latest_count?.number else 0} counting={yes_or_no(is_counting)}"
+  line += " count={bench.latest_number()} counting={yes_or_no(is_counting)}"
   line += " seed={bench.settings.seed} source={bench.optics.pair_rate} window={bench.settings.window}"
   for channel in Channel.all {
     arm = bench.optics.arms.at(channel)
@@ -91,6 +91,7 @@ fn heading(count: Count) -> Text {
 pub fn count_error(error: CountError) -> Text {
   match error {
     :running(number) => "err busy count {number} is still running"
+    :stopped(number) => "err stopped count {number} was stopped before its end"
     :no_such_count => "err no_count that isn't one of this bench's latest {max_counts} counts"
   }
 }

@@ -10,6 +10,7 @@ import ./measurement { Measurement }
 import ./optics { StillTooBright }
 import ./reply
 import ./state { BenchName, LabFull, Shared, main_bench }
+import ./waiting { Wait }
 
 const max_line_size = 256
 
@@ -79,14 +80,18 @@ fn Session.run(edit self, edit connection: listener.Connection, request: Command
       "ok count={number}"
     }
     :wait => {
-      deadline = at_bench(@bench_name, (bench, _) => bench.busy_until())
+      wait = at_bench(@bench_name, (bench, _) => Wait(bench))
       connection.flush()
-      sleep_until(deadline)
+      sleep_through(wait, @bench_name)
       "ok"
     }
     :result(number) => reply.totals(@measure(edit connection, number))
     :pairs(number) => reply.first_pairs(@measure(edit connection, number))
     :histogram(number, axis) => reply.delay_histogram(@measure(edit connection, number), axis)
+    :stop => {
+      at_bench(@bench_name, (bench, now) => bench.stop_count(now))
+      "ok"
+    }
   }
 }
 
@@ -103,12 +108,11 @@ fn Session.measure(edit self, edit connection: listener.Connection, number: Size
   fresh
 }
 
-// Sleeps in short steps, because a shutdown doesn't interrupt a sleep.
-fn sleep_until(deadline: MonotonicTime) fails listener.EndReason {
-  while Clock.monotonic() < deadline {
+// Sleeps in short steps, because neither a shutdown nor a `stop` interrupts a sleep.
+fn sleep_through(wait: Wait, name: BenchName) fails listener.EndReason | LabFull {
+  while at_bench(name, (bench, now) => wait.time_left(bench, now)) is some(time_left) {
     if listener.is_draining() { fail listener.EndReason.draining }
-    step = min(deadline - Clock.monotonic(), 250ms)
-    if tasks.sleep(step) is not :woke { fail listener.EndReason.aborted }
+    if tasks.sleep(min(time_left, 250ms)) is not :woke { fail listener.EndReason.aborted }
   }
 }
 

@@ -331,3 +331,8 @@ pub fn Bench.latest_number(self) -> Size { @latest_count?.number else 0 }
 pub fn Bench.moves_end(self) -> MonotonicTime {
   max(@optics.arms.a.polarizer.arrives(), @optics.arms.b.polarizer.arrives())
 }
+
+// Returns the time by which the moves and the count that have been started will all have ended.
+pub fn Bench.busy_until(self) -> MonotonicTime {
+  if @latest_count is some(count) { max(@moves_end(), count.ends()) } else { @moves_end() }
+}

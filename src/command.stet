@@ -1,11 +1,12 @@
 // Turns a line into a command. Every number's range is checked here, as it comes in.
 import ./bench { Adjustment }
-import ./channel { Channel }
+import ./channel { Both, Channel }
 import ./correlator { Window }
 import ./count { Delay, Length, Seconds, Seed }
 import ./detector { Nanoseconds }
 import ./histogram { Axis, BinCount, Start, Width }
 import ./optics { Rate }
+import ./plan { Plan, read_angles }
 import ./polarizer { Angle, Degrees }
 import ./state { BenchName }
 
@@ -18,6 +19,7 @@ pub type Command =
   | result(number: Size)
   | pairs(number: Size)
   | histogram(number: Size, axis: Axis)
+  | scan(Plan)
   | stop
 
 pub table Verb | usage: Str {
@@ -35,6 +37,7 @@ pub table Verb | usage: Str {
   result       | "result COUNT"
   pairs        | "pairs COUNT"
   histogram    | "histogram COUNT START_NS (-500 to 500) WIDTH_NS (0.1 to 2000) BINS (1 to 10001)"
+  scan         | "scan SECONDS ANGLES_A ANGLES_B (each A,B,... or FROM:TO:STEP, up to 100 points and 600 s)"
   stop         | "stop"
 }
 
@@ -64,6 +67,10 @@ fn parse_arguments(verb: Verb, arguments: [Str]) -> Command? {
       }
 
       :histogram(try Size.of(try number.to_int()), axis)
+    }
+    (:scan, [length, a, b]) => {
+      angles = Both { a: try read_angles(a), b: try read_angles(b) }
+      :scan(try Plan.grid(try Length.of(try Seconds.read(length)), angles))
     }
     (:stop, []) => :stop
     else => :adjust(try parse_adjustment(verb, arguments))

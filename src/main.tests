@@ -628,6 +628,89 @@ test "a shutdown doesn't wait for an idle client or a waiting one" with scenario
   })
 }
 
+// Sends commands that all have to be accepted.
+fn tell(connection: Str, lines: [Str]) {
+  for line in lines { expect ask(connection, line).starts_with("ok") }
+}
+
+test "a scan's points are ordinary counts, which give the numbers that they do by hand"
+    with scenarios {
+  with_server(() => {
+    tell("ada", ["seed 42", "scan 0.1 0,45 20:0:15", "wait"])
+    tell("max", ["bench max", "seed 42"])
+    for at, (a, b) in [(0, 20), (0, 5), (45, 20), (45, 5)] {
+      tell("max", ["rotate a {a}", "rotate b {b}", "wait"])
+      expect measure("max", "0.1") == ask("ada", "result {at + 1}")
+    }
+
+    expect measure("max", "0.1") == measure("ada", "0.1")
+  })
+}
+
+test "a running scan refuses whatever would change its points" with scenarios {
+  scan = each("scan 1 0 300", "scan 60 0 0")
+  with_server(() => {
+    expect ask("ada", "status").ends_with(" tripped_b=no scan=0 scanning=no")
+    expect ask("ada", scan) == "ok scan=1 points=1"
+    for line in ["count 1", "scan 1 0 0", "rotate a 9", "delay a 1", "window 5", "seed 7"] {
+      expect ask("max", line) == "err busy scan 1 is still running"
+    }
+
+    tell("max", ["source 5", "light a 6", "restart b"])
+    status = ask("max", "status")
+    expect status.contains(" seed=1 source=5 window=20.0 angle_a=0.00 moving_a=no delay_a=0.0 ")
+    expect status.ends_with(" scan=1 scanning=yes")
+  })
+}
+
+test "of clients that start a scan or a count at once, only one does" with scenarios {
+  with_server(() => {
+    lines = ["scan 5 0 90", "scan 5 0 0", "count 5"]
+    replies = simulate(only: [], () => tasks.map_index(3, i => ask("client-{i}", lines[i])))
+    expect replies.count(reply => reply.starts_with("ok")) == 1
+    expect replies.count(reply => reply.starts_with("err busy")) == 2
+  })
+}
+
+test "a scan that's over a limit or badly written gets the usage" with scenarios {
+  with_server(() => {
+    lists = ["0:100:1", "0:90:0", "90:0:-10", "0,10:20:5", "361"]
+    others: List<Text> = ["scan 60 0 0:10:1", "scan 1 0,,5 0", "scan 0 0 0", "scan 1 0"]
+    for line in lists.map(list => "scan 1 0 {list}") + others {
+      expect ask("ada", line).starts_with("err usage scan ")
+    }
+
+    expect ask("ada", "scan 60 -5:-5:1 1:10:1") == "ok scan=1 points=10"
+  })
+}
+
+test "a wait lasts for the longest scan, which is longer than the idle limit" with scenarios {
+  with_server(() => {
+    since = checkpoint()
+    _ = write_bytes(
+      "ada",
+      "scan 6 {"-360,360,".repeat(4)}-360,360 {"-360,360,".repeat(4)}-360,360\nwait\n",
+      1s,
+    )
+    finish_waiting("ada")
+    ms = 7200 + 99 * 14_400 + 600_000
+    expect ms <= checkpoint().at - since.at < ms + 200
+    expect ask("ada", "status").contains(" count=100 counting=no ")
+  })
+}
+
+test "after a stop, a wait lasts for a move that its scan began later" with scenarios {
+  with_server(() => {
+    since = checkpoint()
+    _ = write_bytes("ada", "scan 1 0 0,100,0\nwait\n", 1s)
+    wait(1500ms)
+    tell("max", ["stop", "count 60", "rotate a 360"])
+    finish_waiting("ada")
+    expect 3000 <= checkpoint().at - since.at < 3500
+    expect field(ask("ada", "status"), "angle_b") == "100.00"
+  })
+}
+
 type Student = ada | max
 type Room = main | spare
 type Requests = List<Request> where it.size <= 12

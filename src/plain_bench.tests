@@ -178,7 +178,7 @@ pub fn PlainBench.status(self, name: Str) -> Text {
     line += " tripped_{side}={yes_or_no(arm.is_tripped)}"
   }
 
-  line
+  line + " scan=0 scanning=no"
 }
 
 fn yes_or_no(answer: Bool) -> Str {

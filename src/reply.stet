@@ -1,6 +1,6 @@
 // The wording of replies. Each is one line: `ok` and any NAME=VALUE fields, or `err`, a code and a
 // sentence.
-import ./bench { Bench, CountError, max_counts }
+import ./bench { CountError, max_counts }
 import ./channel { Channel }
 import ./command { ParseError, Verb }
 import ./count { Count, Settings }
@@ -8,8 +8,10 @@ import ./detector { Nanoseconds }
 import ./histogram { Axis, Histogram }
 import ./measurement { Measurement }
 import ./optics { Light, StillTooBright }
+import ./station { ScanError, Station }
 
-pub fn status(name: Str, bench: Bench, now: MonotonicTime) -> Text {
+pub fn status(name: Str, station: Station, now: MonotonicTime) -> Text {
+  bench = station.bench
   is_counting = bench.latest_count is some(count) and count.is_running(now)
   var line = "ok bench={name}"
   line += " count={bench.latest_number()} counting={yes_or_no(is_counting)}"
@@ -23,6 +25,7 @@ pub fn status(name: Str, bench: Bench, now: MonotonicTime) -> Text {
     line += " tripped_{channel}={yes_or_no(arm.is_tripped)}"
   }
 
+  line += " scan={station.latest_number()} scanning={yes_or_no(station.is_scanning())}"
   line
 }
 
@@ -93,6 +96,12 @@ pub fn count_error(error: CountError) -> Text {
     :running(number) => "err busy count {number} is still running"
     :stopped(number) => "err stopped count {number} was stopped before its end"
     :no_such_count => "err no_count that isn't one of this bench's latest {max_counts} counts"
+  }
+}
+
+pub fn scan_error(error: ScanError) -> Text {
+  match error {
+    :scanning(number) => "err busy scan {number} is still running"
   }
 }
 

@@ -2,7 +2,7 @@
 // runs on a draft, so if it fails or panics, the state stays as it was and the other connections
 // carry on.
 import shared_state { SharedState, Table, Visitor }
-import ./bench { Bench }
+import ./station { Station }
 
 const max_benches = 1000
 
@@ -18,7 +18,7 @@ pub const main_bench: BenchName = "main"
 
 pub shared port Shared = SharedState<Lab>
 
-data Place { bench: Bench, last_used: MonotonicTime }
+data Place { station: Station, last_used: MonotonicTime }
 
 pub type Lab { places: Table<Text, Place> = Table() }
   claim @places.size() <= max_benches
@@ -29,18 +29,18 @@ fn Lab.visit_tables(edit self, edit visitor: Visitor) { @places.visit(edit visit
 
 fn Lab.new() -> Lab {
   var lab = Lab {}
-  lab.places.put(main_bench, Place { bench: Bench(), last_used: MonotonicTime.distant_past() })
+  lab.places.put(main_bench, Place { station: Station(), last_used: MonotonicTime.distant_past() })
   lab
 }
 
 pub fn new() -> SharedState<Lab> { shared_state.new(Lab(), Lab.visit_tables) }
 
-// Calls `action` with the named bench, which is set up first if it's new.
+// Calls `action` with the named bench as it is at `now`. It's set up first if it's new.
 pub fn Lab.use_bench<R, E>(
   edit self,
   name: BenchName,
   now: MonotonicTime,
-  action: fn(edit Bench) -> R fails E,
+  action: fn(edit Station) -> R fails E,
 ) -> R fails E | LabFull {
   // No other bench is changed, and one can only be cleared away for a new name in a full lab.
   claim every other: Text {
@@ -51,9 +51,10 @@ pub fn Lab.use_bench<R, E>(
   }
 
   if not @places.has(name) { @make_room(now) }
-  edit place = @places.get_or_insert(name, Place { bench: Bench(), last_used: now })
+  edit place = @places.get_or_insert(name, Place { station: Station(), last_used: now })
   place.last_used = now
-  action(edit place.bench)
+  place.station.catch_up(now)
+  action(edit place.station)
 }
 
 fn Lab.make_room(edit self, now: MonotonicTime) fails LabFull {

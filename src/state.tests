@@ -1,7 +1,7 @@
 import ./bench { CountError }
 
 fn Lab.seed_of(edit self, name: BenchName, now: MonotonicTime) -> Int {
-  @use_bench(name, now, (edit bench) => bench.settings.seed)
+  @use_bench(name, now, (edit station) => station.bench.settings.seed)
 }
 
 test "a full lab refuses new names, until some benches have been unused for a day" {
@@ -9,7 +9,7 @@ test "a full lab refuses new names, until some benches have been unused for a da
   var lab = Lab()
   names = List.filled_by(999, i => "bench-{i}") + ["main"]
   for name in names {
-    lab.use_bench(name, start, (edit bench) => bench.adjust(:seed(7), start))
+    lab.use_bench(name, start, (edit station) => station.adjust(:seed(7), start))
   }
 
   almost = start + 24h - 1us
@@ -27,7 +27,7 @@ test "a bench that's cleared away takes its counts with it" {
   start = Clock.monotonic()
   var lab = Lab()
   for now in [start, start + 1s] {
-    _ = lab.use_bench("ada", now, (edit bench) => bench.start_count(1, now))
+    _ = lab.use_bench("ada", now, (edit station) => station.start_count(1, now))
   }
 
   for i in 0..998 { _ = lab.seed_of("bench-{i}", start) }
@@ -36,6 +36,6 @@ test "a bench that's cleared away takes its counts with it" {
   expect lab.use_bench(
     "ada",
     later,
-    (edit bench) => bench.finished_count(each(1, 2), later),
+    (edit station) => station.bench.finished_count(each(1, 2), later),
   ) fails CountError.no_such_count
 }

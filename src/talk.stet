@@ -4,12 +4,13 @@ import net
 import shared_state
 import tasks
 import server/listener
-import ./bench { Bench, CountError }
+import ./bench { CountError }
 import ./command { Command }
 import ./measurement { Measurement }
 import ./optics { StillTooBright }
 import ./reply
 import ./state { BenchName, LabFull, Shared, main_bench }
+import ./station { ScanError, Station }
 import ./waiting { Wait }
 
 const max_line_size = 256
@@ -50,6 +51,7 @@ pub fn handle_connection(edit connection: listener.Connection) {
       match error {
         StillTooBright(refusal) => reply.too_bright(refusal)
         CountError(refusal) => reply.count_error(refusal)
+        ScanError(refusal) => reply.scan_error(refusal)
         LabFull(_) => reply.lab_full
         listener.EndReason(reason) => fail reason
       }
@@ -60,27 +62,29 @@ pub fn handle_connection(edit connection: listener.Connection) {
 }
 
 fn Session.run(edit self, edit connection: listener.Connection, request: Command) -> Text {
-  // No adjustment is made, and no count is started, other than the one that was asked for.
-  claim before Bench.adjust(_, adjustment, _) { request == :adjust(adjustment) }
-  claim before Bench.start_count(_, length, _) { request == :count(length) }
+  // No adjustment is made, and nothing is started or stopped, other than what was asked for.
+  claim before Station.adjust(_, adjustment, _) { request == :adjust(adjustment) }
+  claim before Station.start_count(_, length, _) { request == :count(length) }
+  claim before Station.start_scan(_, plan, _) { request == :scan(plan) }
+  claim before Station.stop(_, _) { request == :stop }
 
   match request {
-    :status => at_bench(@bench_name, (bench, now) => reply.status(@bench_name, bench, now))
+    :status => at_bench(@bench_name, (station, now) => reply.status(@bench_name, station, now))
     :bench(name) => {
       at_bench(name, (_, _) => {})
       @bench_name = name
       "ok"
     }
     :adjust(adjustment) => {
-      at_bench(@bench_name, (bench, now) => bench.adjust(adjustment, now))
+      at_bench(@bench_name, (station, now) => station.adjust(adjustment, now))
       "ok"
     }
     :count(length) => {
-      number = at_bench(@bench_name, (bench, now) => bench.start_count(length, now))
+      number = at_bench(@bench_name, (station, now) => station.start_count(length, now))
       "ok count={number}"
     }
     :wait => {
-      wait = at_bench(@bench_name, (bench, _) => Wait(bench))
+      wait = at_bench(@bench_name, (station, _) => Wait(station))
       connection.flush()
       sleep_through(wait, @bench_name)
       "ok"
@@ -88,8 +92,12 @@ fn Session.run(edit self, edit connection: listener.Connection, request: Command
     :result(number) => reply.totals(@measure(edit connection, number))
     :pairs(number) => reply.first_pairs(@measure(edit connection, number))
     :histogram(number, axis) => reply.delay_histogram(@measure(edit connection, number), axis)
+    :scan(plan) => {
+      number = at_bench(@bench_name, (station, now) => station.start_scan(plan, now))
+      "ok scan={number} points={plan.points.size}"
+    }
     :stop => {
-      at_bench(@bench_name, (bench, now) => bench.stop_count(now))
+      at_bench(@bench_name, (station, now) => station.stop(now))
       "ok"
     }
   }
@@ -99,7 +107,7 @@ fn Session.run(edit self, edit connection: listener.Connection, request: Command
 // keeps the last one that it asked about. Whole counts are compared, since each bench has its own
 // numbering.
 fn Session.measure(edit self, edit connection: listener.Connection, number: Size) -> Measurement {
-  count = at_bench(@bench_name, (bench, now) => bench.finished_count(number, now))
+  count = at_bench(@bench_name, (station, now) => station.bench.finished_count(number, now))
   if @last_measured is some(known) and known.count == count { return known }
 
   connection.flush()
@@ -110,7 +118,7 @@ fn Session.measure(edit self, edit connection: listener.Connection, number: Size
 
 // Sleeps in short steps, because neither a shutdown nor a `stop` interrupts a sleep.
 fn sleep_through(wait: Wait, name: BenchName) fails listener.EndReason | LabFull {
-  while at_bench(name, (bench, now) => wait.time_left(bench, now)) is some(time_left) {
+  while at_bench(name, (station, now) => wait.time_left(station, now)) is some(time_left) {
     if listener.is_draining() { fail listener.EndReason.draining }
     if tasks.sleep(min(time_left, 250ms)) is not :woke { fail listener.EndReason.aborted }
   }
@@ -119,11 +127,11 @@ fn sleep_through(wait: Wait, name: BenchName) fails listener.EndReason | LabFull
 // The clock is read inside the change, so a bench never sees time go backward.
 fn at_bench<R: Owned, E>(
   name: BenchName,
-  action: pure fn(edit Bench, MonotonicTime) -> R fails E,
+  action: pure fn(edit Station, MonotonicTime) -> R fails E,
 ) -> R fails E | LabFull {
   shared_state.change(Shared, (lab, _) => {
     now = Clock.monotonic()
-    lab.use_bench(name, now, (edit bench) => action(edit bench, now))
+    lab.use_bench(name, now, (edit station) => action(edit station, now))
   })
 }
 

@@ -1,18 +1,26 @@
 // What a `wait` is waiting for: whatever was under way when it began, and nothing that came later.
-import ./bench { Bench }
+import ./station { Station }
 
-// A count can be stopped early, so it's known by its number and not by its end.
-pub type Wait { moves_end: MonotonicTime, count_number: Size }
+// A count or a scan can be stopped early, so it's known by its number and not by its end.
+pub type Wait { moves_end: MonotonicTime, count_number: Size, scan_number: Size? }
 
-pub fn Wait.new(bench: Bench) -> Wait {
-  Wait { moves_end: bench.moves_end(), count_number: bench.latest_number() }
+pub fn Wait.new(station: Station) -> Wait {
+  Wait {
+    moves_end: station.bench.moves_end(),
+    count_number: station.bench.latest_number(),
+    scan_number: if station.is_scanning() { station.latest_number() } else { none },
+  }
 }
 
 // Returns how long to go before asking again, unless there's a `stop`, or none if the wait is over.
-pub fn Wait.time_left(self, bench: Bench, now: MonotonicTime) -> Duration? {
+pub fn Wait.time_left(self, station: Station, now: MonotonicTime) -> Duration? {
   var until = @moves_end
-  if bench.latest_count is some(count) and count.number == @count_number {
+  if station.bench.latest_count is some(count) and count.number == @count_number {
     until = max(until, count.ends())
+  }
+
+  if station.latest_scan is some(scan) and scan.number == @scan_number {
+    until = max(until, if scan.is_running() { station.bench.busy_until() } else { scan.moves_end })
   }
 
   if now < until { until - now } else { none }

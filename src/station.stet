@@ -1,0 +1,76 @@
+// A bench and its scans. Callers reach a bench only through here, so a running scan can refuse
+// whatever would get in its way.
+import ./bench { Adjustment, Bench, CountError }
+import ./count { Length }
+import ./optics { StillTooBright }
+import ./plan { Plan }
+import ./scan { Scan }
+
+pub type Station { pub readonly bench: Bench, pub readonly latest_scan: Scan? = none }
+
+pub type ScanError = scanning(number: Size)
+
+pub fn Station.new() -> Station { Station { bench: Bench() } }
+
+// This has to come before anything else that's done or read at `now`.
+pub fn Station.catch_up(edit self, now: MonotonicTime) {
+  if edit @latest_scan is some(scan) { scan.catch_up(edit @bench, now) }
+}
+
+pub fn Station.is_scanning(self) -> Bool { @latest_scan is some(scan) and scan.is_running() }
+
+// Returns 0 before the first scan.
+pub fn Station.latest_number(self) -> Size { @latest_scan?.number else 0 }
+
+fn Station.is_caught_up(self, now: MonotonicTime) -> Bool {
+  not @is_scanning() or now < @bench.busy_until()
+}
+
+fn Station.refuse_if_scanning(self) fails ScanError {
+  if @is_scanning() { fail ScanError.scanning(@latest_number()) }
+}
+
+table is_allowed_in_a_scan(adjustment: Adjustment) -> Bool {
+  :source(_) or :light(_, _) or :restart(_)               => true
+  :rotate(_, _) or :delay(_, _) or :window(_) or :seed(_) => false
+}
+
+pub fn Station.adjust(edit self, adjustment: Adjustment, now: MonotonicTime)
+    fails ScanError | StillTooBright {
+  require @is_caught_up(now)
+
+  if not is_allowed_in_a_scan(adjustment) { @refuse_if_scanning() }
+  @bench.adjust(adjustment, now)
+}
+
+pub fn Station.start_count(edit self, length: Length, now: MonotonicTime) -> Size
+    fails ScanError | CountError {
+  require @is_caught_up(now)
+
+  @refuse_if_scanning()
+  @bench.start_count(length, now)
+}
+
+// Starts a scan, and returns its number.
+pub fn Station.start_scan(edit self, plan: Plan, now: MonotonicTime) -> Size
+    fails ScanError | CountError {
+  require @is_caught_up(now)
+
+  @refuse_if_scanning()
+  if @bench.latest_count is some(count) and count.is_running(now) {
+    fail CountError.running(count.number)
+  }
+
+  number = @latest_number() + 1
+  @latest_scan = Scan.start(number, plan, edit @bench, now)
+  @catch_up(now)
+  number
+}
+
+// Ends the count and the scan that are running, if any.
+pub fn Station.stop(edit self, now: MonotonicTime) {
+  require @is_caught_up(now)
+
+  @bench.stop_count(now)
+  if edit @latest_scan is some(scan) { scan.stop() }
+}

@@ -328,6 +328,8 @@ pub fn Bench.finished_count(self, number: Size, now: MonotonicTime) -> Count fai
 // Returns 0 before the first count.
 pub fn Bench.latest_number(self) -> Size { @latest_count?.number else 0 }
 
+pub fn Bench.has_discarded(self, number: Size) -> Bool { number <= @latest_number() - max_counts }
+
 pub fn Bench.moves_end(self) -> MonotonicTime {
   max(@optics.arms.a.polarizer.arrives(), @optics.arms.b.polarizer.arrives())
 }

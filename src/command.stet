@@ -20,6 +20,7 @@ pub type Command =
   | pairs(number: Size)
   | histogram(number: Size, axis: Axis)
   | scan(Plan)
+  | table(number: Int)
   | stop
 
 pub table Verb | usage: Str {
@@ -38,6 +39,7 @@ pub table Verb | usage: Str {
   pairs        | "pairs COUNT"
   histogram    | "histogram COUNT START_NS (-500 to 500) WIDTH_NS (0.1 to 2000) BINS (1 to 10001)"
   scan         | "scan SECONDS ANGLES_A ANGLES_B (each A,B,... or FROM:TO:STEP, up to 100 points and 600 s)"
+  table        | "table SCAN"
   stop         | "stop"
 }
 
@@ -72,6 +74,7 @@ fn parse_arguments(verb: Verb, arguments: [Str]) -> Command? {
       angles = Both { a: try read_angles(a), b: try read_angles(b) }
       :scan(try Plan.grid(try Length.of(try Seconds.read(length)), angles))
     }
+    (:table, [number]) => :table(try number.to_int())
     (:stop, []) => :stop
     else => :adjust(try parse_adjustment(verb, arguments))
   }

@@ -711,6 +711,157 @@ test "after a stop, a wait lasts for a move that its scan began later" with scen
   })
 }
 
+test "a scan's table lists its points, and then stays the same" with scenarios {
+  with_server(() => {
+    tell("ada", ["seed 42"])
+    since = checkpoint()
+    expect ask("ada", "scan 0.2 0 0:90:30") == "ok scan=1 points=4"
+    expect ask("ada", "wait") == "ok"
+    expect 2600 <= checkpoint().at - since.at < 2800
+    for student in ["ada", "ada", "max"] {
+      expect ask(student, "table 1")
+        == "ok scan=1 state=done valid=yes tripped=no light_changed=no points=4 counts=1,2,3,4"
+          + " angle_a=0.00,0.00,0.00,0.00 angle_b=0.00,30.00,60.00,90.00"
+          + " singles_a=1226,1268,1287,1234 singles_b=1175,1169,1204,1183 pairs=635,488,161,12"
+      expect ask(student, "result 2")
+        == "ok count=2 valid=yes moved=no tripped=no light_changed=no seconds=0.200 angle_a=0.00"
+          + " angle_b=30.00 delay_a=0.0 delay_b=0.0 window=20.0 singles_a=1268 singles_b=1169"
+          + " pairs=488 source=20000 light_a=0 light_b=0"
+      tell("ada", ["source 0", "stop", "light a 2000000"])
+    }
+  })
+}
+
+test "a scan goes on when everyone has disconnected" with scenarios {
+  with_server(() => {
+    tell("ada", ["seed 42", "count 0.1", "wait", "scan 0.1 0,45 20:0:15"])
+    close("ada")
+    wait(3s)
+    expect ask("max", "table 1").ends_with(
+      " points=4 counts=2,3,4,5 angle_a=0.00,0.00,45.00,45.00 angle_b=20.00,5.00,20.00,5.00"
+        + " singles_a=605,639,642,660 singles_b=583,595,603,594 pairs=284,336,279,201"
+    )
+    status = ask("max", "status")
+    expect field(status, "count") == "5" and status.ends_with(" scan=1 scanning=no")
+
+    next = measure("max", "0.1")
+    expect next.starts_with("ok count=6 ") and next.contains(" angle_a=45.00 angle_b=5.00 ")
+    expect next.contains(" singles_a=643 singles_b=617 pairs=222 ")
+  })
+}
+
+test "a scan that's stopped during its first move has used no count" with scenarios {
+  with_server(() => {
+    tell("ada", ["seed 42", "scan 1 0 90"])
+    for line in ["count 1", "scan 1 0 0", "rotate a 0", "delay a 1", "window 5", "seed 1"] {
+      expect ask("max", line).starts_with("err busy ")
+    }
+
+    expect ask("max", "result 1") == no_count
+    status = ask("max", "status")
+    expect status.contains(" count=0 counting=no ") and field(status, "moving_b") == "yes"
+    expect status.ends_with(" scan=1 scanning=yes")
+    rest = "valid=no tripped=no light_changed=no points=1"
+      + " counts= angle_a= angle_b= singles_a= singles_b= pairs="
+    expect ask("max", "table 1") == "ok scan=1 state=running {rest}"
+
+    expect ask("max", "stop") == "ok"
+    expect measure("max", "0.1").starts_with("ok count=1 valid=no moved=yes ")
+    expect field(ask("max", "status"), "angle_b") == "90.00"
+    expect ask("max", "table 1") == "ok scan=1 state=stopped {rest}"
+  })
+}
+
+test "a change of light between two valid counts marks their scan" with scenarios {
+  with_server(() => {
+    tell("ada", ["seed 42", "scan 0.1 0 0,90"])
+    wait(900ms)
+    tell("ada", ["source 10000", "wait"])
+    for number in 1..=2 {
+      expect field(ask("ada", "result {number}"), "valid") == "yes"
+    }
+
+    expect ask("ada", "table 1")
+      == "ok scan=1 state=done valid=no tripped=no light_changed=yes points=2 counts=1,2"
+        + " angle_a=0.00,0.00 angle_b=0.00,90.00 singles_a=615,306 singles_b=557,295 pairs=303,1"
+  })
+}
+
+test "a trip marks a scan, and doesn't end it" with scenarios {
+  with_server(() => {
+    tell("ada", ["seed 42", "scan 0.1 0 0,90"])
+    wait(900ms)
+    tell("ada", ["light a 2000000", "wait"])
+    reply = ask("ada", "table 1")
+    expect reply.starts_with("ok scan=1 state=done valid=no tripped=yes light_changed=yes ")
+    expect reply.ends_with(" singles_a=615,0 singles_b=557,546 pairs=303,0")
+    expect field(ask("ada", "result 1"), "valid") == "yes"
+    expect ask("ada", "result 2")
+      .starts_with("ok count=2 valid=no moved=no tripped=yes light_changed=no ")
+  })
+}
+
+test "a scan that's stopped during a count keeps its finished points" with scenarios {
+  with_server(() => {
+    tell("ada", ["seed 42"])
+    since = checkpoint()
+    _ = write_bytes("ada", "scan 1 0 0,0,0,0\nwait\n", 1s)
+    wait(1400ms)
+    expect ask("max", "stop") == "ok"
+    finish_waiting("ada")
+    expect 1500 <= checkpoint().at - since.at < 2000
+    expect ask("ada", "table 1")
+      == "ok scan=1 state=stopped valid=no tripped=no light_changed=no points=4 counts=1"
+        + " angle_a=0.00 angle_b=0.00 singles_a=6255 singles_b=5911 pairs=3201"
+    expect ask("ada", "result 2").starts_with("err stopped ") and ask("ada", "result 3") == no_count
+    expect measure("ada", "1").contains(" singles_a=6507 singles_b=6040 pairs=3330 ")
+
+    expect ask("ada", "count 60") == "ok count=4"
+    expect ask("ada", "scan 1 0 0") == "err busy count 4 is still running"
+    expect ask("ada", "stop") == "ok"
+    expect ask("ada", "pairs 4").starts_with("err stopped ")
+    expect ask("ada", "count 1") == "ok count=5"
+  })
+}
+
+const no_scan: Str = "err no_scan that isn't one of the scans that this bench keeps"
+
+test "a bench keeps its latest 10 scans, while it has all of their counts" with scenarios {
+  with_server(() => {
+    tell("ada", ["seed 42"])
+    expect ask("ada", "scan 0.001 0:0.09:0.01 0:0.09:0.01") == "ok scan=1 points=100"
+    tell("ada", ["wait"])
+    expect field(ask("ada", "table 1"), "counts") == List.filled_by(100, i => "{i + 1}").join(",")
+
+    tell("ada", ["count 0.001", "wait", "result 2"])
+    expect ask("ada", "table 1") == no_scan
+    for _ in 0..11 { tell("ada", ["scan 0.001 0 0", "wait"]) }
+    for number in 3..=12 {
+      expect field(ask("ada", "table {number}"), "counts") == "{number + 100}"
+    }
+
+    for number in [-1, 0, 2, 13] { expect ask("ada", "table {number}") == no_scan }
+  })
+}
+
+test "a connection's kept rows aren't given for a look-alike scan" with scenarios {
+  with_server(() => {
+    tell("ada", ["scan 1 0 0,0,0"])
+    wait(1s)
+    expect field(ask("ada", "table 1"), "counts") == "1"
+    tell("ada", ["wait"])
+    bright = ask("ada", "table 1")
+    expect bright == ask("max", "table 1")
+
+    tell("ada", ["bench dark", "source 0", "scan 1 0 0,0"])
+    expect field(ask("ada", "table 1"), "pairs") == ""
+    tell("ada", ["wait", "bench main", "table 1", "bench dark"])
+    expect field(ask("ada", "table 1"), "pairs") == "0,0"
+    tell("ada", ["bench main"])
+    expect ask("ada", "table 1") == bright
+  })
+}
+
 type Student = ada | max
 type Room = main | spare
 type Requests = List<Request> where it.size <= 12

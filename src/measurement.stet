@@ -1,12 +1,20 @@
 // Works out a finished count's numbers. They depend only on what the count recorded, so no photon
 // is generated until someone asks, and everyone who asks gets the same answer.
 import random
+import ./channel { Both }
 import ./correlator { Correlator }
 import ./count { Count, Settings, slice_ms }
 import ./detector { max_jitter, ticks_per_ms }
 import ./photons { PhotonStream }
 
 pub data Measurement { count: Count, correlator: Correlator }
+
+// All that a table needs of a measurement.
+pub data Totals { count: Count, singles: Both<Size>, pairs: Size }
+
+pub fn Measurement.totals(self) -> Totals {
+  Totals { count: @count, singles: @correlator.singles, pairs: @correlator.pair_count }
+}
 
 pub fn measure(count: Count) -> Measurement {
   claim result.count == count and result.correlator.window == count.settings.window

@@ -6,8 +6,9 @@ import ./command { ParseError, Verb }
 import ./count { Count, Settings }
 import ./detector { Nanoseconds }
 import ./histogram { Axis, Histogram }
-import ./measurement { Measurement }
+import ./measurement { Measurement, Totals }
 import ./optics { Light, StillTooBright }
+import ./scan { Scan }
 import ./station { ScanError, Station }
 
 pub fn status(name: Str, station: Station, now: MonotonicTime) -> Text {
@@ -91,6 +92,23 @@ fn heading(count: Count) -> Text {
   line
 }
 
+pub fn scan_table(scan: Scan, rows: [Totals]) -> Text {
+  var line = "ok scan={scan.number} state={scan.state} valid={yes_or_no(scan.is_valid())}"
+  line += " tripped={yes_or_no(scan.saw_trip)} light_changed={yes_or_no(scan.saw_light_change)}"
+  line += " points={scan.plan.points.size}"
+  line += column("counts", rows, row => "{row.count.number}")
+  line += column("angle_a", rows, row => "{row.count.angles.a}")
+  line += column("angle_b", rows, row => "{row.count.angles.b}")
+  line += column("singles_a", rows, row => "{row.singles.a}")
+  line += column("singles_b", rows, row => "{row.singles.b}")
+  line += column("pairs", rows, row => "{row.pairs}")
+  line
+}
+
+fn column(name: Str, rows: [Totals], cell: fn(Totals) -> Text) -> Text {
+  " {name}={rows.map(cell).join(",")}"
+}
+
 pub fn count_error(error: CountError) -> Text {
   match error {
     :running(number) => "err busy count {number} is still running"
@@ -102,6 +120,7 @@ pub fn count_error(error: CountError) -> Text {
 pub fn scan_error(error: ScanError) -> Text {
   match error {
     :scanning(number) => "err busy scan {number} is still running"
+    :no_such_scan => "err no_scan that isn't one of the scans that this bench keeps"
   }
 }
 

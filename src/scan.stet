@@ -3,6 +3,7 @@
 // Nothing ticks. Each step's time follows from the one before, so a scan takes the steps that have
 // fallen due when its bench is next used, each as of its own time.
 import ./bench { Bench }
+import ./optics { Light, Optics }
 import ./plan { Plan }
 
 pub type State = running | done | stopped
@@ -11,6 +12,12 @@ pub type Scan {
   pub readonly number: Size,
   pub readonly plan: Frozen<Plan>,
   pub readonly state: State = :running,
+  pub readonly light: Light,  // as it was when the scan was accepted
+  pub readonly saw_trip: Bool = false,
+  pub readonly saw_light_change: Bool = false,
+
+  // Its counts have consecutive numbers, from this one.
+  pub readonly first_count: Size,
 
   // How many points' counts have started and finished. They're equal while the polarizers turn.
   pub readonly started: Size = 0,
@@ -21,12 +28,29 @@ pub type Scan {
 }
 
 pub fn Scan.start(number: Size, plan: Plan, edit bench: Bench, now: MonotonicTime) -> Scan {
-  var scan = Scan { number, plan: Frozen.of(plan), moves_end: now }
+  var scan = Scan {
+    number,
+    plan: Frozen.of(plan),
+    light: bench.optics.light(),
+    first_count: bench.latest_number() + 1,
+    moves_end: now,
+  }
+
+  scan.observe(bench.optics)
   scan.turn_to_next_point(edit bench, now)
   scan
 }
 
 pub fn Scan.is_running(self) -> Bool { @state == :running }
+
+pub fn Scan.is_valid(self) -> Bool { @state == :done and not (@saw_trip or @saw_light_change) }
+
+// Takes note of the optics as they are from now on.
+pub fn Scan.observe(edit self, optics: Optics) {
+  if not @is_running() { return }
+  if optics.arms.a.is_tripped or optics.arms.b.is_tripped { @saw_trip = true }
+  if optics.light() != @light { @saw_light_change = true }
+}
 
 // Takes every step that's due by `now`.
 pub fn Scan.catch_up(edit self, edit bench: Bench, now: MonotonicTime) {

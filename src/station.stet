@@ -1,14 +1,26 @@
 // A bench and its scans. Callers reach a bench only through here, so a running scan can refuse
 // whatever would get in its way.
 import ./bench { Adjustment, Bench, CountError }
-import ./count { Length }
+import ./count { Count, Length }
 import ./optics { StillTooBright }
 import ./plan { Plan }
 import ./scan { Scan }
 
-pub type Station { pub readonly bench: Bench, pub readonly latest_scan: Scan? = none }
+// A bench keeps at most this many scans, including its latest.
+const max_scans = 10
 
-pub type ScanError = scanning(number: Size)
+pub type Station {
+  pub readonly bench: Bench,
+  pub readonly latest_scan: Scan? = none,
+
+  // Oldest first. Every command copies the station, so this is shared between copies.
+  earlier_scans: Frozen<List<Scan>> = Frozen.of([]),
+}
+
+// A scan, and the counts of its finished points.
+pub data ScanTable { scan: Scan, counts: List<Count> }
+
+pub type ScanError = scanning(number: Size) | no_such_scan
 
 pub fn Station.new() -> Station { Station { bench: Bench() } }
 
@@ -41,6 +53,7 @@ pub fn Station.adjust(edit self, adjustment: Adjustment, now: MonotonicTime)
 
   if not is_allowed_in_a_scan(adjustment) { @refuse_if_scanning() }
   @bench.adjust(adjustment, now)
+  if edit @latest_scan is some(scan) { scan.observe(@bench.optics) }
 }
 
 pub fn Station.start_count(edit self, length: Length, now: MonotonicTime) -> Size
@@ -62,6 +75,10 @@ pub fn Station.start_scan(edit self, plan: Plan, now: MonotonicTime) -> Size
   }
 
   number = @latest_number() + 1
+  if @latest_scan is some(ended) {
+    @earlier_scans = Frozen.of(@earlier_scans.last_items(max_scans - 2) + [ended])
+  }
+
   @latest_scan = Scan.start(number, plan, edit @bench, now)
   @catch_up(now)
   number
@@ -73,4 +90,22 @@ pub fn Station.stop(edit self, now: MonotonicTime) {
 
   @bench.stop_count(now)
   if edit @latest_scan is some(scan) { scan.stop() }
+}
+
+// Returns one of the latest 10 scans, even if it has been dropped because a count was discarded.
+pub fn Station.recent_scan(self, number: Int) -> Scan? {
+  if @latest_scan is some(latest) and latest.number == number { return latest }
+  @earlier_scans.first_where(scan => scan.number == number)
+}
+
+pub fn Station.table_of(self, number: Int, now: MonotonicTime) -> ScanTable fails ScanError {
+  require @is_caught_up(now)
+
+  scan = @recent_scan(number) else fail ScanError.no_such_scan
+  if scan.started > 0 and @bench.has_discarded(scan.first_count) { fail ScanError.no_such_scan }
+  counts = List.filled_by(scan.finished, at => {
+    @bench.finished_count(scan.first_count + at, now) catch _ { panic("its counts are kept") }
+  })
+
+  ScanTable { scan, counts }
 }

@@ -6,11 +6,12 @@ import tasks
 import server/listener
 import ./bench { CountError }
 import ./command { Command }
-import ./measurement { Measurement }
+import ./count { Count }
+import ./measurement { Measurement, Totals }
 import ./optics { StillTooBright }
 import ./reply
 import ./state { BenchName, LabFull, Shared, main_bench }
-import ./station { ScanError, Station }
+import ./station { ScanError, ScanTable, Station }
 import ./waiting { Wait }
 
 const max_line_size = 256
@@ -30,7 +31,11 @@ pub const options: listener.Options = listener.Options {
 }
 
 // What a connection remembers between commands.
-type Session { bench_name: BenchName = main_bench, last_measured: Measurement? = none }
+type Session {
+  bench_name: BenchName = main_bench,
+  last_measured: Measurement? = none,
+  last_rows: List<Totals> = [],
+}
 
 pub fn handle_connection(edit connection: listener.Connection) {
   var session = Session {}
@@ -96,6 +101,12 @@ fn Session.run(edit self, edit connection: listener.Connection, request: Command
       number = at_bench(@bench_name, (station, now) => station.start_scan(plan, now))
       "ok scan={number} points={plan.points.size}"
     }
+    :table(number) => {
+      ScanTable { scan, counts } =
+        at_bench(@bench_name, (station, now) => station.table_of(number, now))
+      @measure_rows(edit connection, counts)
+      reply.scan_table(scan, @last_rows)
+    }
     :stop => {
       at_bench(@bench_name, (station, now) => station.stop(now))
       "ok"
@@ -110,10 +121,28 @@ fn Session.measure(edit self, edit connection: listener.Connection, number: Size
   count = at_bench(@bench_name, (station, now) => station.bench.finished_count(number, now))
   if @last_measured is some(known) and known.count == count { return known }
 
-  connection.flush()
-  fresh = cores.compute(() => measurement.measure(count)) else fail listener.EndReason.aborted
+  fresh = work_out(edit connection, count)
   @last_measured = fresh
   fresh
+}
+
+// Makes `last_rows` the totals of these counts. The rows that it already has are kept, so a script
+// that follows a running scan has each point worked out once.
+fn Session.measure_rows(edit self, edit connection: listener.Connection, counts: [Count]) {
+  for at, count in counts {
+    if @last_rows.get(at) is some(known) and known.count == count { continue }
+    @last_rows.truncate(at)
+
+    // Each count is a job of its own, so that other callers' jobs get a turn in between.
+    @last_rows.push(work_out(edit connection, count).totals())
+  }
+
+  @last_rows.truncate(counts.size)
+}
+
+fn work_out(edit connection: listener.Connection, count: Count) -> Measurement {
+  connection.flush()
+  cores.compute(() => measurement.measure(count)) else fail listener.EndReason.aborted
 }
 
 // Sleeps in short steps, because neither a shutdown nor a `stop` interrupts a sleep.

@@ -19,7 +19,7 @@ pub fn Wait.time_left(self, station: Station, now: MonotonicTime) -> Duration? {
     until = max(until, count.ends())
   }
 
-  if station.latest_scan is some(scan) and scan.number == @scan_number {
+  if @scan_number is some(number) and station.recent_scan(number) is some(scan) {
     until = max(until, if scan.is_running() { station.bench.busy_until() } else { scan.moves_end })
   }
 

@@ -878,7 +878,7 @@ test "the server agrees with a plain version" (turns: Turns) with scenarios {
     for (student, room, requests) in turns {
       edit bench = benches[Int(room)]
       var lines = "bench {room}\n", expected: List<Text> = ["ok"]
-      for request in requests + [:result(1), :wait, :result(0)] {
+      for request in requests + [:result(1), :table(1), :wait, :result(0), :table(0)] {
         (line, reply) = bench.run(request)
         lines += "{line}\nstatus\n"
         expected.extend([reply, bench.status(room.name)])

@@ -16,16 +16,14 @@ def ask(command):
     return dict(field.split("=") for field in reply.split()[1:])
 
 
-def measure(a, b):
-    """Counts for half a second at these angles."""
-    for command in [f"rotate a {a}", f"rotate b {b}", "wait"]:
-        ask(command)
-    number = ask("count 0.5")["count"]
+def scan(angles_a, angles_b):
+    """Counts for half a second at each pair of angles, and returns the table."""
+    number = ask(f"scan 0.5 {angles_a} {angles_b}")["scan"]
     ask("wait")
-    result = ask(f"result {number}")
-    if result["valid"] != "yes":
-        sys.exit(f"the count is invalid: {result}")
-    return result
+    table = ask(f"table {number}")
+    if table["valid"] != "yes":
+        sys.exit(f"the scan is invalid: {table}")
+    return table
 
 
 # Everyone who gives the same name shares a bench, so the default is one that nobody else has.
@@ -34,7 +32,7 @@ ask(f"bench {bench}")
 for command in ["wait", "seed 42", "source 100000", "delay a 0", "delay b 0", "window 20"]:
     ask(command)
 
-histogram = ask(f"histogram {measure(0, 0)['count']} -20 0.1 401")
+histogram = ask(f"histogram {scan(0, 0)['counts']} -20 0.1 401")
 bins = [int(pairs) for pairs in histogram["bins"].split(",")]
 # The tallest bin is noisy, so this takes the middle of the peak around it.
 tallest = bins.index(max(bins))
@@ -44,11 +42,9 @@ print(f"b is {delay:.2f} ns behind a")
 ask(f"delay a {delay:.1f}")
 ask("window 1")
 
-pairs = {
-    (a, b): int(measure(a, b)["pairs"])
-    for a in [0, 45, 90, 135]
-    for b in [22.5, 67.5, 112.5, 157.5]
-}
+table = scan("0:135:45", "22.5:157.5:45")
+columns = [table[name].split(",") for name in ["angle_a", "angle_b", "pairs"]]
+pairs = {(float(a), float(b)): int(total) for a, b, total in zip(*columns)}
 
 
 def correlation(a, b):

@@ -15,5 +15,5 @@ wait $ada
 
 cat ada
 grep -qx 'b is 7.30 ns behind a' ada
-grep -q '^S = 2\.7' ada
+grep -qx 'S = 2\.75, where a local theory allows at most 2' ada
 cmp ada max

@@ -11,8 +11,9 @@ import ./optics { Light, StillTooBright }
 import ./scan { Scan }
 import ./station { ScanError, Station }
 
-pub fn status(name: Str, station: Station, now: MonotonicTime) -> Text {
+pub fn status(name: Str, station: Station) -> Text {
   bench = station.bench
+  now = station.now
   is_counting = bench.latest_count is some(count) and count.is_running(now)
   var line = "ok bench={name}"
   line += " count={bench.latest_number()} counting={yes_or_no(is_counting)}"

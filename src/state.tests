@@ -9,7 +9,7 @@ test "a full lab refuses new names, until some benches have been unused for a da
   var lab = Lab()
   names = List.filled_by(999, i => "bench-{i}") + ["main"]
   for name in names {
-    lab.use_bench(name, start, (edit station) => station.adjust(:seed(7), start))
+    lab.use_bench(name, start, (edit station) => station.adjust(:seed(7)))
   }
 
   almost = start + 24h - 1us
@@ -27,7 +27,7 @@ test "a bench that's cleared away takes its counts with it" {
   start = Clock.monotonic()
   var lab = Lab()
   for now in [start, start + 1s] {
-    _ = lab.use_bench("ada", now, (edit station) => station.start_count(1, now))
+    _ = lab.use_bench("ada", now, (edit station) => station.start_count(1))
   }
 
   for i in 0..998 { _ = lab.seed_of("bench-{i}", start) }

@@ -13,6 +13,9 @@ pub type Station {
   pub readonly bench: Bench,
   pub readonly latest_scan: Scan? = none,
 
+  // The time that the scan has caught up to. Everything that's done or read here is as of then.
+  pub readonly now: MonotonicTime = MonotonicTime.distant_past(),
+
   // Oldest first. Every command copies the station, so this is shared between copies.
   earlier_scans: Frozen<List<Scan>> = Frozen.of([]),
 }
@@ -24,8 +27,10 @@ pub type ScanError = scanning(number: Size) | no_such_scan
 
 pub fn Station.new() -> Station { Station { bench: Bench() } }
 
-// This has to come before anything else that's done or read at `now`.
 pub fn Station.catch_up(edit self, now: MonotonicTime) {
+  require now >= @now
+
+  @now = now
   if edit @latest_scan is some(scan) { scan.catch_up(edit @bench, now) }
 }
 
@@ -33,10 +38,6 @@ pub fn Station.is_scanning(self) -> Bool { @latest_scan is some(scan) and scan.i
 
 // Returns 0 before the first scan.
 pub fn Station.latest_number(self) -> Size { @latest_scan?.number else 0 }
-
-fn Station.is_caught_up(self, now: MonotonicTime) -> Bool {
-  not @is_scanning() or now < @bench.busy_until()
-}
 
 fn Station.refuse_if_scanning(self) fails ScanError {
   if @is_scanning() { fail ScanError.scanning(@latest_number()) }
@@ -47,30 +48,21 @@ table is_allowed_in_a_scan(adjustment: Adjustment) -> Bool {
   :rotate(_, _) or :delay(_, _) or :window(_) or :seed(_) => false
 }
 
-pub fn Station.adjust(edit self, adjustment: Adjustment, now: MonotonicTime)
-    fails ScanError | StillTooBright {
-  require @is_caught_up(now)
-
+pub fn Station.adjust(edit self, adjustment: Adjustment) fails ScanError | StillTooBright {
   if not is_allowed_in_a_scan(adjustment) { @refuse_if_scanning() }
-  @bench.adjust(adjustment, now)
+  @bench.adjust(adjustment, @now)
   if edit @latest_scan is some(scan) { scan.observe(@bench.optics) }
 }
 
-pub fn Station.start_count(edit self, length: Length, now: MonotonicTime) -> Size
-    fails ScanError | CountError {
-  require @is_caught_up(now)
-
+pub fn Station.start_count(edit self, length: Length) -> Size fails ScanError | CountError {
   @refuse_if_scanning()
-  @bench.start_count(length, now)
+  @bench.start_count(length, @now)
 }
 
 // Starts a scan, and returns its number.
-pub fn Station.start_scan(edit self, plan: Plan, now: MonotonicTime) -> Size
-    fails ScanError | CountError {
-  require @is_caught_up(now)
-
+pub fn Station.start_scan(edit self, plan: Plan) -> Size fails ScanError | CountError {
   @refuse_if_scanning()
-  if @bench.latest_count is some(count) and count.is_running(now) {
+  if @bench.latest_count is some(count) and count.is_running(@now) {
     fail CountError.running(count.number)
   }
 
@@ -79,16 +71,14 @@ pub fn Station.start_scan(edit self, plan: Plan, now: MonotonicTime) -> Size
     @earlier_scans = Frozen.of(@earlier_scans.last_items(max_scans - 2) + [ended])
   }
 
-  @latest_scan = Scan.start(number, plan, edit @bench, now)
-  @catch_up(now)
+  @latest_scan = Scan.start(number, plan, edit @bench, @now)
+  @catch_up(@now)
   number
 }
 
 // Ends the count and the scan that are running, if any.
-pub fn Station.stop(edit self, now: MonotonicTime) {
-  require @is_caught_up(now)
-
-  @bench.stop_count(now)
+pub fn Station.stop(edit self) {
+  @bench.stop_count(@now)
   if edit @latest_scan is some(scan) { scan.stop() }
 }
 
@@ -98,13 +88,11 @@ pub fn Station.recent_scan(self, number: Int) -> Scan? {
   @earlier_scans.first_where(scan => scan.number == number)
 }
 
-pub fn Station.table_of(self, number: Int, now: MonotonicTime) -> ScanTable fails ScanError {
-  require @is_caught_up(now)
-
+pub fn Station.table_of(self, number: Int) -> ScanTable fails ScanError {
   scan = @recent_scan(number) else fail ScanError.no_such_scan
   if scan.started > 0 and @bench.has_discarded(scan.first_count) { fail ScanError.no_such_scan }
   counts = List.filled_by(scan.finished, at => {
-    @bench.finished_count(scan.first_count + at, now) catch _ { panic("its counts are kept") }
+    @bench.finished_count(scan.first_count + at, @now) catch _ { panic("its counts are kept") }
   })
 
   ScanTable { scan, counts }

@@ -4,7 +4,8 @@ import ./polarizer { Angle }
 // Starts a scan of 1 s counts, with a at 0° and b at these angles.
 fn scanning(angles: Str, now: MonotonicTime) -> Station {
   var station = Station()
-  _ = station.start_scan(plan_of(angles), now)
+  station.catch_up(now)
+  _ = station.start_scan(plan_of(angles))
   station
 }
 
@@ -15,7 +16,7 @@ fn plan_of(angles: Str) -> Plan {
 
 fn Station.table_at(edit self, number: Int, now: MonotonicTime) -> ScanTable {
   @catch_up(now)
-  @table_of(number, now)
+  @table_of(number)
 }
 
 test "a scan loses no time between its steps, however often it's looked at" {
@@ -27,7 +28,7 @@ test "a scan loses no time between its steps, however often it's looked at" {
     station.catch_up(now)
   }
 
-  expect station.table_of(1, now).counts.map(count => count.started - start)
+  expect station.table_of(1).counts.map(count => count.started - start)
     == [900ms, 1900ms, 3_799_800us]
 }
 
@@ -45,7 +46,7 @@ test "a stop keeps exactly the points that have finished" {
   start = Clock.monotonic()
   var station = scanning("0,50", start)
   station.catch_up(start + pause)
-  station.stop(start + pause)
+  station.stop()
   ScanTable { scan, counts } = station.table_at(1, start + 1h)
   expect scan.state.name == state and counts.size == listed
   expect station.bench.latest_number() == counts_used
@@ -59,7 +60,7 @@ test "a change of light marks a scan from its first microsecond to its last, how
   var station = scanning("50,0", start)
   station.catch_up(start + pause)
   steps: List<Adjustment> = [:light(:b, rate), :light(:b, 0), :restart(:b)]
-  for step in steps { station.adjust(step, start + pause) }
+  for step in steps { station.adjust(step) }
   scan = station.table_at(1, start + 1h).scan
   expect scan.saw_light_change == is_marked and scan.saw_trip == (is_marked and trips)
   expect scan.is_valid() == not is_marked
@@ -68,9 +69,10 @@ test "a change of light marks a scan from its first microsecond to its last, how
 test "a detector that's off when a scan is accepted marks it, even if no count sees that" {
   now = Clock.monotonic()
   var station = Station()
-  for rate in [2_000_000, 0] { station.adjust(:light(:a, rate), now) }
-  _ = station.start_scan(plan_of("90"), now)
-  station.adjust(:restart(:a), now)
+  station.catch_up(now)
+  for rate in [2_000_000, 0] { station.adjust(:light(:a, rate)) }
+  _ = station.start_scan(plan_of("90"))
+  station.adjust(:restart(:a))
   ScanTable { scan, counts } = station.table_at(1, now + 1h)
   expect scan.saw_trip and not scan.saw_light_change and not scan.is_valid()
   expect counts[0].is_valid()
@@ -79,15 +81,15 @@ test "a detector that's off when a scan is accepted marks it, even if no count s
 test "a scan is dropped with its first count, even a stopped one, and never if it has none" {
   now = Clock.monotonic()
   var station = scanning("90", now)
-  station.stop(now)
-  _ = station.start_scan(plan_of("0"), now)
-  station.stop(now)
+  station.stop()
+  _ = station.start_scan(plan_of("0"))
+  station.stop()
   for _ in 0..100 {
-    expect station.table_of(2, now) succeeds
-    _ = station.start_count(1, now)
-    station.stop(now)
+    expect station.table_of(2) succeeds
+    _ = station.start_count(1)
+    station.stop()
   }
 
-  expect station.table_of(2, now) fails :no_such_scan
-  expect station.table_of(1, now) succeeds
+  expect station.table_of(2) fails :no_such_scan
+  expect station.table_of(1) succeeds
 }

@@ -68,28 +68,28 @@ pub fn handle_connection(edit connection: listener.Connection) {
 
 fn Session.run(edit self, edit connection: listener.Connection, request: Command) -> Text {
   // No adjustment is made, and nothing is started or stopped, other than what was asked for.
-  claim before Station.adjust(_, adjustment, _) { request == :adjust(adjustment) }
-  claim before Station.start_count(_, length, _) { request == :count(length) }
-  claim before Station.start_scan(_, plan, _) { request == :scan(plan) }
-  claim before Station.stop(_, _) { request == :stop }
+  claim before Station.adjust(_, adjustment) { request == :adjust(adjustment) }
+  claim before Station.start_count(_, length) { request == :count(length) }
+  claim before Station.start_scan(_, plan) { request == :scan(plan) }
+  claim before Station.stop(_) { request == :stop }
 
   match request {
-    :status => at_bench(@bench_name, (station, now) => reply.status(@bench_name, station, now))
+    :status => at_bench(@bench_name, station => reply.status(@bench_name, station))
     :bench(name) => {
-      at_bench(name, (_, _) => {})
+      at_bench(name, _ => {})
       @bench_name = name
       "ok"
     }
     :adjust(adjustment) => {
-      at_bench(@bench_name, (station, now) => station.adjust(adjustment, now))
+      at_bench(@bench_name, station => station.adjust(adjustment))
       "ok"
     }
     :count(length) => {
-      number = at_bench(@bench_name, (station, now) => station.start_count(length, now))
+      number = at_bench(@bench_name, station => station.start_count(length))
       "ok count={number}"
     }
     :wait => {
-      wait = at_bench(@bench_name, (station, _) => Wait(station))
+      wait = at_bench(@bench_name, station => Wait(station))
       connection.flush()
       sleep_through(wait, @bench_name)
       "ok"
@@ -98,17 +98,16 @@ fn Session.run(edit self, edit connection: listener.Connection, request: Command
     :pairs(number) => reply.first_pairs(@measure(edit connection, number))
     :histogram(number, axis) => reply.delay_histogram(@measure(edit connection, number), axis)
     :scan(plan) => {
-      number = at_bench(@bench_name, (station, now) => station.start_scan(plan, now))
+      number = at_bench(@bench_name, station => station.start_scan(plan))
       "ok scan={number} points={plan.points.size}"
     }
     :table(number) => {
-      ScanTable { scan, counts } =
-        at_bench(@bench_name, (station, now) => station.table_of(number, now))
+      ScanTable { scan, counts } = at_bench(@bench_name, station => station.table_of(number))
       @measure_rows(edit connection, counts)
       reply.scan_table(scan, @last_rows)
     }
     :stop => {
-      at_bench(@bench_name, (station, now) => station.stop(now))
+      at_bench(@bench_name, station => station.stop())
       "ok"
     }
   }
@@ -118,7 +117,7 @@ fn Session.run(edit self, edit connection: listener.Connection, request: Command
 // keeps the last one that it asked about. Whole counts are compared, since each bench has its own
 // numbering.
 fn Session.measure(edit self, edit connection: listener.Connection, number: Size) -> Measurement {
-  count = at_bench(@bench_name, (station, now) => station.bench.finished_count(number, now))
+  count = at_bench(@bench_name, station => station.bench.finished_count(number, station.now))
   if @last_measured is some(known) and known.count == count { return known }
 
   fresh = work_out(edit connection, count)
@@ -147,20 +146,17 @@ fn work_out(edit connection: listener.Connection, count: Count) -> Measurement {
 
 // Sleeps in short steps, because neither a shutdown nor a `stop` interrupts a sleep.
 fn sleep_through(wait: Wait, name: BenchName) fails listener.EndReason | LabFull {
-  while at_bench(name, (station, now) => wait.time_left(station, now)) is some(time_left) {
+  while at_bench(name, station => wait.time_left(station)) is some(time_left) {
     if listener.is_draining() { fail listener.EndReason.draining }
     if tasks.sleep(min(time_left, 250ms)) is not :woke { fail listener.EndReason.aborted }
   }
 }
 
 // The clock is read inside the change, so a bench never sees time go backward.
-fn at_bench<R: Owned, E>(
-  name: BenchName,
-  action: pure fn(edit Station, MonotonicTime) -> R fails E,
-) -> R fails E | LabFull {
+fn at_bench<R: Owned, E>(name: BenchName, action: pure fn(edit Station) -> R fails E) -> R
+    fails E | LabFull {
   shared_state.change(Shared, (lab, _) => {
-    now = Clock.monotonic()
-    lab.use_bench(name, now, (edit station) => action(edit station, now))
+    lab.use_bench(name, Clock.monotonic(), (edit station) => action(edit station))
   })
 }
 

@@ -13,7 +13,7 @@ pub fn Wait.new(station: Station) -> Wait {
 }
 
 // Returns how long to go before asking again, unless there's a `stop`, or none if the wait is over.
-pub fn Wait.time_left(self, station: Station, now: MonotonicTime) -> Duration? {
+pub fn Wait.time_left(self, station: Station) -> Duration? {
   var until = @moves_end
   if station.bench.latest_count is some(count) and count.number == @count_number {
     until = max(until, count.ends())
@@ -23,5 +23,5 @@ pub fn Wait.time_left(self, station: Station, now: MonotonicTime) -> Duration? {
     until = max(until, if scan.is_running() { station.bench.busy_until() } else { scan.moves_end })
   }
 
-  if now < until { until - now } else { none }
+  if station.now < until { until - station.now } else { none }
 }

@@ -76,7 +76,7 @@ spec fn is_lit_by(optics: Optics, light: Light) -> Bool {
     and optics.arms.b.stray_light == light.stray.b
 }
 
-spec fn sets_another_rate(adjustment: Adjustment, optics: Optics) -> Bool {
+pub spec fn sets_another_rate(adjustment: Adjustment, optics: Optics) -> Bool {
   match adjustment {
     :source(rate) => rate != optics.pair_rate
     :light(channel, rate) => rate != optics.arms.at(channel).stray_light
@@ -90,7 +90,7 @@ spec fn is_among_latest_100(number: Int, bench: Bench) -> Bool {
 
 // Each count that could be read from `before` can be read from `after` just as it was, unless 100
 // newer ones have been started.
-spec fn keeps_finished_counts(before: Bench, after: Bench, now: MonotonicTime) -> Bool {
+pub spec fn keeps_finished_counts(before: Bench, after: Bench, now: MonotonicTime) -> Bool {
   every number: Size {
     if before.kept_count(number) is some(count) and now >= count.ends() {
       after.kept_count(number) == count
@@ -103,7 +103,7 @@ spec fn is_any_moving(optics: Optics, now: MonotonicTime) -> Bool {
   any channel: Channel { optics.arms.at(channel).polarizer.is_moving(now) }
 }
 
-spec fn is_any_tripped(optics: Optics) -> Bool {
+pub spec fn is_any_tripped(optics: Optics) -> Bool {
   any channel: Channel { optics.arms.at(channel).is_tripped }
 }
 
@@ -190,6 +190,7 @@ pub fn Bench.adjust(edit self, adjustment: Adjustment, now: MonotonicTime) fails
       and count.settings == was.settings
       and count.angles == was.angles
       and count.light == was.light
+      and count.is_stopped == was.is_stopped
   } else {
     @latest_count is none
   }
@@ -257,6 +258,7 @@ pub fn Bench.start_count(edit self, length: Length, now: MonotonicTime) -> Size 
       and count.number == ((old @latest_count)?.number else 0) + 1
       and count.started == now
       and count.length == length
+      and not count.is_stopped
       and count.settings == old @settings
       and is_lit_by(@optics, count.light)
       and every ms: Size { count.optics_at(ms) == @optics }
@@ -291,10 +293,23 @@ pub fn Bench.start_count(edit self, length: Length, now: MonotonicTime) -> Size 
 pub fn Bench.stop_count(edit self, now: MonotonicTime) {
   require now >= @latest_change()
 
+  // A running count ends now, and keeps its number. Nothing else changes.
+  claim if old @latest_count is some(was) and was.is_running(now) {
+    @latest_count is some(count)
+      and count.number == was.number
+      and count.is_stopped
+      and count.ends() == now
+  } else {
+    self == old self
+  }
+
+  claim @settings == old @settings
+  claim keeps_finished_counts(old self, self, now)
+
   if edit @latest_count is some(count) { count.stop(now) }
 }
 
-fn Bench.kept_count(self, number: Size) -> Count? {
+pub fn Bench.kept_count(self, number: Size) -> Count? {
   claim (result is not none) == is_among_latest_100(number, self)
   claim if result is some(count) { count.number == number }
 
@@ -336,5 +351,9 @@ pub fn Bench.moves_end(self) -> MonotonicTime {
 
 // Returns the time by which the moves and the count that have been started will all have ended.
 pub fn Bench.busy_until(self) -> MonotonicTime {
+  claim every number: Size {
+    if @kept_count(number) is some(count) { count.ends() <= result }
+  }
+
   if @latest_count is some(count) { max(@moves_end(), count.ends()) } else { @moves_end() }
 }

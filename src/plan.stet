@@ -13,6 +13,14 @@ pub type Plan { pub readonly length: Length, pub readonly points: List<Both<Angl
 
 // For each of a's angles, the points are each of b's. Returns none if that's over a limit.
 pub fn Plan.grid(length: Length, angles: Both<List<Angle>>) -> Plan? {
+  spec total = angles.a.size * angles.b.size
+  claim (result is not none) == (1 <= total <= 100 and total * length.units <= 600_000)
+  claim if result is some(plan) {
+    plan.length == length and plan.points.size == total and every at, point in plan.points {
+      point.a == angles.a[at / angles.b.size] and point.b == angles.b[at % angles.b.size]
+    }
+  }
+
   size = angles.a.size * angles.b.size
   if size == 0 or size > max_points or size * length.units > max_counting_ms { return none }
   points = List.filled_by(size, at => {

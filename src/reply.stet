@@ -94,6 +94,8 @@ fn heading(count: Count) -> Text {
 }
 
 pub fn scan_table(scan: Scan, rows: [Totals]) -> Text {
+  claim starts_with_state(result, scan)
+
   var line = "ok scan={scan.number} state={scan.state} valid={yes_or_no(scan.is_valid())}"
   line += " tripped={yes_or_no(scan.saw_trip)} light_changed={yes_or_no(scan.saw_light_change)}"
   line += " points={scan.plan.points.size}"
@@ -104,6 +106,18 @@ pub fn scan_table(scan: Scan, rows: [Totals]) -> Text {
   line += column("singles_b", rows, row => "{row.singles.b}")
   line += column("pairs", rows, row => "{row.pairs}")
   line
+}
+
+spec fn starts_with_state(line: Str, scan: Scan) -> Bool {
+  marks = match (scan.saw_trip, scan.saw_light_change) {
+    (false, false) if scan.state == :done => "valid=yes tripped=no light_changed=no"
+    (false, false) => "valid=no tripped=no light_changed=no"
+    (true, false) => "valid=no tripped=yes light_changed=no"
+    (false, true) => "valid=no tripped=no light_changed=yes"
+    (true, true) => "valid=no tripped=yes light_changed=yes"
+  }
+
+  line.starts_with("ok scan={scan.number} state={scan.state} {marks} ")
 }
 
 fn column(name: Str, rows: [Totals], cell: fn(Totals) -> Text) -> Text {

@@ -2,7 +2,8 @@
 //
 // Nothing ticks. Each step's time follows from the one before, so a scan takes the steps that have
 // fallen due when its bench is next used, each as of its own time.
-import ./bench { Bench }
+import ./bench { Bench, is_any_tripped, keeps_finished_counts }
+import ./count { Count, Settings }
 import ./optics { Light, Optics }
 import ./plan { Plan }
 
@@ -25,19 +26,118 @@ pub type Scan {
 
   // When its latest move ends, which may be after a stop.
   pub readonly moves_end: MonotonicTime,
+
+  // The bench's settings when the scan was accepted, which only the claims use.
+  pub readonly settings: ProofOnly<Settings>,
+}
+  // It's done exactly when no point is missing.
+  claim @first_count >= 1 and @finished <= @started <= min(@finished + 1, @plan.points.size)
+  claim (@state == :done) == (@finished == @plan.points.size)
+
+  // Once it has ended, it never changes.
+  claim every method {
+    if old @state != :running { self == old self }
+  }
+
+// These are the settings that the scan found, `at` places further on in the seed's series.
+spec fn Scan.has_settings_for(self, at: Int, settings: Settings) -> Bool {
+  settings.seed == @settings.seed
+    and settings.counts_since_seed == @settings.counts_since_seed + at
+    and settings.window == @settings.window
+    and settings.delays == @settings.delays
+}
+
+// The count is the one that a caller would have taken by hand for this point, and whatever marks it
+// also marks the scan.
+pub spec fn Scan.is_point(self, at: Int, count: Count) -> Bool {
+  0 <= at < @plan.points.size
+    and count.angles == @plan.points[at]
+    and not count.saw_motion
+    and not count.is_stopped
+    and count.length == @plan.length
+    and @has_settings_for(at, count.settings)
+    and (@saw_trip or not count.saw_trip)
+    and (@saw_light_change or (not count.saw_light_change and count.light == @light))
+}
+
+// Each finished point has its count, until the bench discards that.
+pub spec fn Scan.is_on_record(self, bench: Bench, now: MonotonicTime) -> Bool {
+  @first_count + @started <= bench.latest_number() + 1 and every number: Size {
+    if @first_count <= number < @first_count + @finished
+        and bench.kept_count(number) is some(count) {
+      @is_point(number - @first_count, count) and count.ends() <= now
+    }
+  }
+}
+
+// Nobody else has turned the bench, changed its settings or counted at it, and either its light is
+// still steady and its detectors are on, or the scan is marked.
+pub spec fn Scan.has_charge_of(self, bench: Bench) -> Bool {
+  @finished < @plan.points.size
+    and bench.latest_number() + 1 == @first_count + @started
+    and bench.optics.arms.a.polarizer.target == @plan.points[@finished].a
+    and bench.optics.arms.b.polarizer.target == @plan.points[@finished].b
+    and @has_settings_for(@started, bench.settings)
+    and (@saw_trip or not is_any_tripped(bench.optics))
+    and (@saw_light_change or bench.optics.light() == @light)
+    and (@started == @finished
+      or (bench.latest_count is some(count)
+        and @is_point(@finished, count)
+        and bench.moves_end() <= count.started))
+}
+
+pub spec fn Scan.agrees_with(self, bench: Bench, now: MonotonicTime) -> Bool {
+  @is_on_record(bench, now) and (@state != :running or @has_charge_of(bench))
+}
+
+// It's the same scan with the same marks, and it has lost none of its points.
+pub spec fn Scan.continues(self, earlier: Scan) -> Bool {
+  @number == earlier.number
+    and @plan == earlier.plan
+    and @first_count == earlier.first_count
+    and @light == earlier.light
+    and @settings == earlier.settings
+    and @saw_trip == earlier.saw_trip
+    and @saw_light_change == earlier.saw_light_change
+    and @finished >= earlier.finished
+}
+
+// The bench has gone on from `before` without a change to its light, its detectors, its settings or
+// its finished counts. Each new count took one place in the seed's series.
+pub spec fn only_turned_and_counted(before: Bench, after: Bench, now: MonotonicTime) -> Bool {
+  after.optics.light() == before.optics.light()
+    and after.optics.arms.a.is_tripped == before.optics.arms.a.is_tripped
+    and after.optics.arms.b.is_tripped == before.optics.arms.b.is_tripped
+    and after.settings.seed == before.settings.seed
+    and after.settings.window == before.settings.window
+    and after.settings.delays == before.settings.delays
+    and after.latest_number() >= before.latest_number()
+    and after.settings.counts_since_seed - before.settings.counts_since_seed
+      == after.latest_number() - before.latest_number()
+    and keeps_finished_counts(before, after, now)
 }
 
 pub fn Scan.start(number: Size, plan: Plan, edit bench: Bench, now: MonotonicTime) -> Scan {
+  proved require not (bench.latest_count is some(count) and count.is_running(now))
+  proved require now < MonotonicTime.distant_future()
+  claim result.number == number and result.plan.value == plan
+  claim result.state != :stopped and (result.state != :running or now < bench.busy_until())
+  claim result.light == bench.optics.light() and result.settings == old bench.settings
+  claim result.saw_trip == is_any_tripped(bench.optics) and not result.saw_light_change
+  claim result.agrees_with(bench, now) and only_turned_and_counted(old bench, bench, now)
+
   var scan = Scan {
     number,
     plan: Frozen.of(plan),
     light: bench.optics.light(),
     first_count: bench.latest_number() + 1,
     moves_end: now,
+    settings: proof_only(bench.settings),
   }
 
   scan.observe(bench.optics)
   scan.turn_to_next_point(edit bench, now)
+  scan.catch_up(edit bench, now)
   scan
 }
 
@@ -54,10 +154,31 @@ pub fn Scan.observe(edit self, optics: Optics) {
 
 // Takes every step that's due by `now`.
 pub fn Scan.catch_up(edit self, edit bench: Bench, now: MonotonicTime) {
-  while @is_running() and bench.busy_until() <= now { @take_step(edit bench) }
+  proved require @agrees_with(bench, now) and now < MonotonicTime.distant_future()
+  claim @agrees_with(bench, now)
+    and @continues(old self)
+    and (@state != :stopped or self == old self)
+  claim only_turned_and_counted(old bench, bench, now)
+  claim if old @state != :running { bench == old bench }
+  claim @state != :running or now < bench.busy_until()
+
+  while @is_running() and bench.busy_until() <= now {
+    invariant @agrees_with(bench, now)
+      and @continues(old self)
+      and (@state != :stopped or self == old self)
+    invariant only_turned_and_counted(old bench, bench, now)
+    invariant if old @state != :running { self == old self and bench == old bench }
+
+    @take_step(edit bench, proof_only(now))
+  }
 }
 
-fn Scan.take_step(edit self, edit bench: Bench) {
+fn Scan.take_step(edit self, edit bench: Bench, now: ProofOnly<MonotonicTime>) {
+  proved require @state == :running and @agrees_with(bench, now)
+  proved require bench.busy_until() <= now < MonotonicTime.distant_future()
+  claim @agrees_with(bench, now) and @continues(old self) and @state != :stopped
+  claim only_turned_and_counted(old bench, bench, now)
+
   due = bench.busy_until()
   if @started == @finished {
     _ = bench.start_count(@plan.length, due) catch _ { panic("the last count has ended") }
@@ -73,6 +194,8 @@ fn Scan.take_step(edit self, edit bench: Bench) {
 }
 
 fn Scan.turn_to_next_point(edit self, edit bench: Bench, now: MonotonicTime) {
+  proved require @is_running()
+
   point = @plan.points[@finished]
   {
     bench.adjust(:rotate(:a, point.a), now)

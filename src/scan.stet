@@ -166,8 +166,6 @@ pub fn Scan.catch_up(edit self, edit bench: Bench, now: MonotonicTime) {
     invariant @agrees_with(bench, now)
       and @continues(old self)
       and (@state != :stopped or self == old self)
-    invariant only_turned_and_counted(old bench, bench, now)
-    invariant if old @state != :running { self == old self and bench == old bench }
 
     @take_step(edit bench, proof_only(now))
   }

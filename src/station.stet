@@ -98,6 +98,7 @@ pub fn Station.adjust(edit self, adjustment: Adjustment) fails ScanError | Still
   claim (fails ScanError.scanning(_))
     == ((old self).is_scanning() and adjustment is not (:source(_) | :light(_, _) | :restart(_)))
   claim if fails ScanError.scanning(_) { self == old self }
+  claim if fails { @latest_scan == old @latest_scan }
 
   // A running scan goes on, is marked exactly when there's cause, and keeps its marks.
   claim if succeeds and old @latest_scan is some(was) and was.is_running() {

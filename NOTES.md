@@ -1,7 +1,10 @@
 # Notes
 
 ## Open questions
-There are none. The owner has settled these:
+- **Should `reset` end a running scan?** For now it gives `busy` and changes nothing, as `rotate`, `delay`, `window` and `seed` do. Resetting under a scan would break rule 9, and ending it could lose someone else's work. `wait` or `stop` comes first.
+- **Should `reset` turn a tripped detector back on?** For now it doesn't, by rule 4. It takes the light away, so `restart` then works.
+
+The owner has settled these:
 - **The protocol is our own,** and needn't match the real table's.
 - **"The light remains" means that it's still over the trip limit.** A detector restarts without needing darkness.
 - **Callers are trusted,** so there's no sign-in and there are no quotas.
@@ -19,12 +22,16 @@ There are none. The owner has settled these:
 9. Each point of my scan is counted with both polarizers at rest at its angles. In steady light, it gives exactly the numbers that the same seed gives by hand.
 10. My table never says `valid=yes` if a point is missing, the light changed or a detector was off at any time during the scan.
 11. Once my scan has ended, its table stays the same for as long as it's kept.
+12. Once `reset` has replied `ok` and the polarizers have come to rest, the source, the stray light, the delays, the window, the seed, its place in its series and the angles don't depend on what anyone set before it.
+13. My `reset` changes nothing at any other bench.
 
 ## Other rules
 - A detection pairs with the earliest free one on the other channel that's within the window, even if a later one is nearer. So a wide window under bright light skews the histogram.
 - A count keeps the window, delays and seed that it started with. Changing them affects the next count.
 - A move, a change of light or a restart reaches a running count's numbers within 10 ms. Its marks are exact to the microsecond. So a count can include up to 10 ms of detections after a trip.
-- A count is marked `light_changed` if `source` or `light` sets a rate other than the one in force while it runs, even too briefly or too late to reach its numbers. Putting the old rate back doesn't clear the mark, and a refused command doesn't set it. A change that also trips a detector gives both marks.
+- A count is marked `light_changed` if `source`, `light` or `reset` sets a rate other than the one in force while it runs, even too briefly or too late to reach its numbers. Putting the old rate back doesn't clear the mark, and a refused command doesn't set it. A change that also trips a detector gives both marks.
+- A `reset` doesn't stop a running count, and only marks it if it turns a polarizer or changes the light. The next count is the first of seed 1's series.
+- A `reset` sets the source and the stray light together, so it never trips a detector.
 - A result shows the source and the stray light as they were when its `count` was accepted, even if they changed in that same microsecond.
 - A bench runs one count at a time. Counts are independent, so add several to measure for over 60 s.
 - A bench keeps the counts with its 100 highest numbers, including one that's running. Any connection there can read a finished one, even while a later one runs. The running one gives `busy`, a stopped one gives `stopped`, and any other number gives `no_count`, even on a connection that has read it before. A refused `count` discards nothing.
@@ -34,7 +41,7 @@ There are none. The owner has settled these:
 - `wait` doesn't wait for anything that another client starts after it. So after a `stop`, a pending `wait` lasts for the moves that were under way when it was sent, and for any that its scan had begun.
 - A scan's step comes before a command in the same microsecond. So a scan at the angles where the polarizers are resting has started its first count by the time it replies, and a `stop` just as a count ends leaves that point finished.
 - A scan that's accepted while a polarizer is turning redirects it.
-- A range's FROM and TO are both angles from -360 to 360, even if no step reaches TO. A list has to fit in the line. A bad `scan` gives `usage` even when the bench is busy.
+- A range's FROM and TO are both angles from -360 to 360, even if no step reaches TO. A list has to fit in the line. A bad `scan` or `reset` gives `usage` even when the bench is busy.
 - A stopped count is one of its scan's counts, so discarding it drops the scan. A scan that was stopped before its first count is only dropped by 10 newer scans. `table` gives `no_scan` for a negative number too.
 - A table shows the scan as it was when `table` was run, however long its numbers take to work out.
 - A bench outlives its connections, but not the server. There's room for 1000. When they're all taken, those unused for 24 hours are cleared away with their counts, apart from `main`.

@@ -80,7 +80,16 @@ pub spec fn sets_another_rate(adjustment: Adjustment, optics: Optics) -> Bool {
   match adjustment {
     :source(rate) => rate != optics.pair_rate
     :light(channel, rate) => rate != optics.arms.at(channel).stray_light
+    :reset => not is_lit_by(optics, Light { source: 20_000, stray: Both { a: 0, b: 0 } })
     else => false
+  }
+}
+
+spec fn new_target(adjustment: Adjustment, channel: Channel) -> Angle? {
+  match adjustment {
+    :rotate(turned, target) if turned == channel => target
+    :reset => 0
+    else => none
   }
 }
 
@@ -117,6 +126,7 @@ pub type Adjustment =
   | delay(Channel, Delay)
   | window(Window)
   | seed(Seed)
+  | reset
 
 pub fn Bench.new() -> Bench { Bench { optics: Optics() } }
 
@@ -132,11 +142,16 @@ pub fn Bench.adjust(edit self, adjustment: Adjustment, now: MonotonicTime) fails
   require now >= @latest_change()
 
   // The light is always what a caller last set it to.
-  claim @optics.pair_rate
-    == if adjustment is :source(rate) { rate } else { (old @optics).pair_rate }
+  claim @optics.pair_rate == match adjustment {
+    :source(rate) => rate
+    :reset => 20_000
+    else => (old @optics).pair_rate
+  }
+
   claim every channel: Channel {
     @optics.arms.at(channel).stray_light == match adjustment {
       :light(lit, rate) if lit == channel => rate
+      :reset => 0
       else => (old @optics).arms.at(channel).stray_light
     }
   }
@@ -164,7 +179,7 @@ pub fn Bench.adjust(edit self, adjustment: Adjustment, now: MonotonicTime) fails
   claim every channel: Channel {
     polarizer = @optics.arms.at(channel).polarizer
     was = (old @optics).arms.at(channel).polarizer
-    if adjustment is :rotate(turned, target) and turned == channel {
+    if new_target(adjustment, channel) is some(target) {
       polarizer.target == target
         and polarizer.started == now
         and polarizer.position_at(now) == was.position_at(now)
@@ -173,12 +188,13 @@ pub fn Bench.adjust(edit self, adjustment: Adjustment, now: MonotonicTime) fails
     }
   }
 
-  // Each setting is what a caller last set it to, and only a seed starts its series again.
+  // Each setting is what a caller last set it to, and only a seed or a reset restarts a series.
   claim @settings == match adjustment {
     :delay(:a, a) => Settings { ..old @settings, delays: Both { a, b: (old @settings).delays.b } }
     :delay(:b, b) => Settings { ..old @settings, delays: Both { a: (old @settings).delays.a, b } }
     :window(window) => Settings { ..old @settings, window }
     :seed(seed) => Settings { ..old @settings, seed, counts_since_seed: 0 }
+    :reset => Settings { seed: 1, counts_since_seed: 0, window: 20, delays: Both { a: 0, b: 0 } }
     else => old @settings
   }
 
@@ -229,6 +245,10 @@ pub fn Bench.adjust(edit self, adjustment: Adjustment, now: MonotonicTime) fails
     :seed(seed) => {
       @settings.seed = seed
       @settings.counts_since_seed = 0
+    }
+    :reset => {
+      @optics.reset(now)
+      @settings = Settings {}
     }
   }
 

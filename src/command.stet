@@ -41,6 +41,7 @@ pub table Verb | usage: Str {
   scan         | "scan SECONDS ANGLES_A ANGLES_B (each A,B,... or FROM:TO:STEP, up to 100 points and 600 s)"
   table        | "table SCAN"
   stop         | "stop"
+  reset        | "reset"
 }
 
 pub type ParseError = unknown_command | bad_arguments(Verb)
@@ -92,6 +93,7 @@ fn parse_adjustment(verb: Verb, arguments: [Str]) -> Adjustment? {
       :delay(try Channel.from_name(channel), try Delay.of(try Nanoseconds.read(delay)))
     (:window, [window]) => :window(try Window.of(try Nanoseconds.read(window)))
     (:seed, [seed]) => :seed(try Seed.of(try seed.to_int()))
+    (:reset, []) => :reset
     else => none
   }
 }
@@ -125,5 +127,6 @@ expect parse("bench Jürgen") fails :bad_arguments(:bench)
 expect parse("bench {"x".repeat(33)}") fails :bad_arguments(:bench)
 expect parse("status now") fails :bad_arguments(:status)
 expect parse("stop 1") fails :bad_arguments(:stop)
+expect parse("reset all") fails :bad_arguments(:reset)
 expect parse("spin a 0") fails :unknown_command
 expect parse([0xff]) fails :unknown_command

@@ -184,6 +184,13 @@ fn PlainTable.adjust(edit self, adjustment: Adjustment) {
     :light(channel, rate) => @arms.at(channel).light = rate
     :restart(channel) => @arms.at(channel).is_tripped = false
     :delay(_, _) | :window(_) | :seed(_) => {}
+    :reset => {
+      @source = 20_000
+      for channel in Channel.all {
+        @arms.at(channel).light = 0
+        @arms.at(channel).target = 0
+      }
+    }
   }
 
   for channel in Channel.all {

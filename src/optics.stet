@@ -9,6 +9,8 @@ pub type Rate = Int where 0 <= it <= 1_000_000_000
 // A detector trips when more photons than this reach it in a second.
 pub const max_load = 1_000_000
 
+const starting_pair_rate = 20_000
+
 // The path of one photon of each pair.
 pub data Arm { polarizer: Polarizer, stray_light: Rate = 0, is_tripped: Bool = false }
 
@@ -29,8 +31,8 @@ pub type Optics { pub readonly pair_rate: Rate, pub readonly arms: Both<Arm> }
   }
 
   // The light remains until it's set again. Neither a trip nor a restart dims it.
-  claim every method except [set_pair_rate] { @pair_rate == old @pair_rate }
-  claim every method except [set_stray_light] {
+  claim every method except [set_pair_rate, reset] { @pair_rate == old @pair_rate }
+  claim every method except [set_stray_light, reset] {
     every channel: Channel {
       @arms.at(channel).stray_light == (old @arms).at(channel).stray_light
     }
@@ -44,7 +46,7 @@ pub data StillTooBright { channel: Channel }
 
 pub fn Optics.new() -> Optics {
   arm = Arm { polarizer: Polarizer() }
-  Optics { pair_rate: 20_000, arms: Both { a: arm, b: arm } }
+  Optics { pair_rate: starting_pair_rate, arms: Both { a: arm, b: arm } }
 }
 
 pub fn Optics.light(self) -> Light {
@@ -58,6 +60,11 @@ fn Arm.is_overloaded(self, pair_rate: Rate) -> Bool {
 
 fn Arm.trip_if_overloaded(edit self, pair_rate: Rate) {
   if @is_overloaded(pair_rate) { @is_tripped = true }
+}
+
+fn Arm.reset(edit self, now: MonotonicTime) {
+  @stray_light = 0
+  @polarizer.rotate(0, now)
 }
 
 pub fn Optics.rotate(edit self, channel: Channel, target: Angle, now: MonotonicTime) {
@@ -85,6 +92,14 @@ pub fn Optics.set_stray_light(edit self, channel: Channel, rate: Rate) {
   edit arm = @arms.at(channel)
   arm.stray_light = rate
   arm.trip_if_overloaded(@pair_rate)
+}
+
+// Sets all of the light at once, since the new source with the old stray light could trip a
+// detector. One that's already off stays off.
+pub fn Optics.reset(edit self, now: MonotonicTime) {
+  @pair_rate = starting_pair_rate
+  @arms.a.reset(now)
+  @arms.b.reset(now)
 }
 
 pub fn Optics.restart(edit self, channel: Channel) fails StillTooBright {

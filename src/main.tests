@@ -967,6 +967,63 @@ test "a running scan refuses a reset, and gives the table that it would have" wi
   })
 }
 
+test "a running count outlasts a reset, and is marked just for what that disturbs" with scenarios {
+  (line, marks) = each(
+    ("window 5", "valid=yes moved=no tripped=no light_changed=no"),
+    ("rotate b 1", "valid=no moved=yes tripped=no light_changed=no"),
+    ("source 20001", "valid=no moved=no tripped=no light_changed=yes"),
+    ("light a 1", "valid=no moved=no tripped=no light_changed=yes"),
+    ("light b 1", "valid=no moved=no tripped=no light_changed=yes"),
+  )
+  with_server(() => {
+    tell("ada", ["seed 42", line, "wait", "count 1"])
+    expect ask("max", "reset") == "ok"
+    expect field(ask("max", "status"), "counting") == "yes"
+    tell("ada", ["wait"])
+    expect ask("ada", "result 1").starts_with("ok count=1 {marks} seconds=1.000 ")
+    expect measure("max", "0.2") == "ok count=2 {seed_1_result}"
+  })
+}
+
+test "a reset leaves a tripped detector off, until it's restarted" with scenarios {
+  channel = each("a", "b")
+  with_server(() => {
+    tell("ada", ["light {channel} 1000000000", "reset"])
+    expect field(ask("ada", "status"), "tripped_{channel}") == "yes"
+    tell("ada", ["restart {channel}"])
+    expect measure("ada", "0.2") == "ok count=1 {seed_1_result}"
+  })
+}
+
+test "a reset doesn't trip a detector that's at its limit" with scenarios {
+  lines = each(
+    ["source 0", "light a 1000000", "light b 1000000"],
+    ["source 2000000", "light a 0", "light b 0"],
+  )
+  with_server(() => {
+    tell("ada", lines)
+    tell("ada", ["reset"])
+    expect measure("ada", "0.2") == "ok count=1 {seed_1_result}"
+  })
+}
+
+test "a scan that races with a reset has all of the old settings or none" with scenarios {
+  with_server(() => {
+    tell("ada", ["seed 42", "source 50000"])
+    lines = ["reset", "scan 0.2 0 0,30"]
+    replies = simulate(only: [], () => tasks.map_index(2, i => ask("client-{i}", lines[i])))
+    tell("ada", ["wait"])
+    reply = ask("ada", "table 1")
+    expect field(reply, "valid") == "yes" and field(reply, "angle_b") == "0.00,30.00"
+    if replies[0] == "ok" {
+      expect field(reply, "pairs").starts_with("684,")
+    } else {
+      expect replies[0] == "err busy scan 1 is still running"
+      expect field(reply, "pairs") == "1626,1250"
+    }
+  })
+}
+
 type Student = ada | max
 type Room = main | spare
 type Requests = List<Request> where it.size <= 12

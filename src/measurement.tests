@@ -233,7 +233,14 @@ fn plain_pairs(times: Both<List<Int>>, window: Int) -> List<Both<Int>> {
 }
 
 type Level = off | dim | blinding
-type Change = rotate(Channel, Angle) | source(Level) | light(Channel, Level) | restart(Channel)
+
+type Change =
+  | rotate(Channel, Angle)
+  | source(Level)
+  | light(Channel, Level)
+  | restart(Channel)
+  | reset
+
 type Millisecond = Int where 0 <= it <= 50
 type Changes = List<(Millisecond, Change)> where it.size <= 10
 
@@ -249,6 +256,7 @@ fn Change.adjustment(self) -> Adjustment {
     :source(level) => :source(rate_of(level))
     :light(channel, level) => :light(channel, rate_of(level))
     :restart(channel) => :restart(channel)
+    :reset => :reset
   }
 }
 
@@ -268,7 +276,14 @@ test "a count agrees with a plain version, whatever changes during it" (
   for adjustment in setup { bench.adjust(adjustment, start) }
 
   // The count runs from 3 ms to 48 ms, so some changes come before it and some after.
-  var stream = PhotonStream(random.new(settings.seed))
+  is_reset_first = changes.any(((at, change)) => at < 3 and change is :reset)
+  Settings { seed, window, delays, .. } = if is_reset_first {
+    Settings { seed: 1, window: 20, delays: Both { a: 0, b: 0 } }
+  } else {
+    settings
+  }
+
+  var stream = PhotonStream(random.new(seed))
   var times = Both { a: List<Int>(), b: List<Int>() }
   for ms in 0..=50 {
     if ms == 3 { _ = bench.start_count(0.045, start + 3ms) }
@@ -281,7 +296,7 @@ test "a count agrees with a plain version, whatever changes during it" (
     if 0 <= elapsed < 45 and elapsed % 10 == 0 {
       until = min(elapsed + 10, 45) * 10_000_000
       stream.run(plain.rates(), elapsed * 10_000_000, until, (channel, time) => {
-        times.at(channel).push(time + settings.delays.at(channel).units)
+        times.at(channel).push(time + delays.at(channel).units)
       })
     }
 
@@ -289,7 +304,7 @@ test "a count agrees with a plain version, whatever changes during it" (
   }
 
   correlator = measure(bench.finished_count(1, start + 1s)).correlator
-  pairs = plain_pairs(times, settings.window.units)
+  pairs = plain_pairs(times, window.units)
   expect correlator.singles.a == times.a.size and correlator.singles.b == times.b.size
   expect correlator.pair_count == pairs.size
   expect correlator.first_pairs == pairs.first_items(1000)

@@ -34,6 +34,7 @@ pub type Request =
   | scan(Angles, Angles)
   | table(Age)
   | stop
+  | reset
 
 type Arm {
   angle: Int = 0,
@@ -110,7 +111,7 @@ pub fn PlainBench.run(edit self, request: Request) -> (Text, Text) {
   var changed = copy self
   (line, reply) = changed.obey(request)
   verb = line.cut(' ').0
-  if @is_scanning() and ["scan", "count", "rotate", "delay", "window", "seed"].has(verb) {
+  if @is_scanning() and ["scan", "count", "rotate", "delay", "window", "seed", "reset"].has(verb) {
     return (line, "err busy scan {@scans.size} is still running")
   }
 
@@ -182,6 +183,14 @@ fn PlainBench.obey(edit self, request: Request) -> (Text, Text) {
       if @is_counting and edit @counts.last() is some(count) { count.stopped = true }
       @is_counting = false
       "stop"
+    }
+    :reset => {
+      if @source != 20_000 or @arms.any(arm => arm.light != 0) { @mark_light_changed() }
+      @source = 20_000
+      @window = 20
+      @seed = 1
+      for edit arm in @arms { arm = Arm { angle: arm.angle, is_tripped: arm.is_tripped } }
+      "reset"
     }
   }
 

@@ -29,7 +29,8 @@ def scan(angles_a, angles_b):
 # Everyone who gives the same name shares a bench, so the default is one that nobody else has.
 bench = sys.argv[2] if len(sys.argv) > 2 else f"bell-{secrets.token_hex(8)}"
 ask(f"bench {bench}")
-for command in ["wait", "seed 42", "source 100000", "delay a 0", "delay b 0", "window 20"]:
+# A scan that was left running would refuse the reset, so this waits first.
+for command in ["wait", "reset", "seed 42", "source 100000"]:
     ask(command)
 
 histogram = ask(f"histogram {scan(0, 0)['counts']} -20 0.1 401")

@@ -3,6 +3,7 @@
 import ./bench {
   Adjustment, Bench, CountError, is_any_tripped, keeps_finished_counts, sets_another_rate,
 }
+import ./channel { Channel }
 import ./count { Count, Length }
 import ./optics { StillTooBright }
 import ./plan { Plan }
@@ -48,6 +49,21 @@ spec fn keeps_ended_scans(before: Station, after: Station) -> Bool {
       after.recent_scan(number) == scan or after.latest_number() >= number + 10
     }
   }
+}
+
+// The bench has a new one's settings and light, and its angles too whenever nothing is turning.
+spec fn is_set_as_new(bench: Bench, now: MonotonicTime) -> Bool {
+  new = Bench()
+  bench.settings == new.settings
+    and bench.optics.light() == new.optics.light()
+    and every channel: Channel {
+      polarizer = bench.optics.arms.at(channel).polarizer
+      every time: MonotonicTime {
+        if now <= time < MonotonicTime.distant_future() and not polarizer.is_moving(time) {
+          polarizer.angle_at(time) == new.optics.arms.at(channel).polarizer.angle_at(time)
+        }
+      }
+    }
 }
 
 // A scan, and the counts of its finished points.
@@ -100,6 +116,9 @@ pub fn Station.adjust(edit self, adjustment: Adjustment) fails ScanError | Still
     == ((old self).is_scanning() and adjustment is not (:source(_) | :light(_, _) | :restart(_)))
   claim if fails ScanError.scanning(_) { self == old self }
   claim if fails { @latest_scan == old @latest_scan }
+
+  // Whatever anyone set before a reset, none of it is left once the polarizers have stopped.
+  claim if succeeds and adjustment == :reset { is_set_as_new(@bench, @now) }
 
   // A running scan goes on, is marked exactly when there's cause, and keeps its marks.
   claim if succeeds and old @latest_scan is some(was) and was.is_running() {

@@ -10,7 +10,7 @@ import ./count { Count }
 import ./measurement { Measurement, Totals }
 import ./optics { StillTooBright }
 import ./reply
-import ./state { BenchName, LabFull, Shared, main_bench }
+import ./state { BenchName, Lab, LabFull, Shared, main_bench }
 import ./station { ScanError, ScanTable, Station }
 import ./waiting { Wait }
 
@@ -72,6 +72,10 @@ fn Session.run(edit self, edit connection: listener.Connection, request: Command
   claim before Station.start_count(_, length) { request == :count(length) }
   claim before Station.start_scan(_, plan) { request == :scan(plan) }
   claim before Station.stop(_) { request == :stop }
+
+  // Only `bench` reaches a bench other than the caller's, or moves the caller there.
+  claim before Lab.use_bench(_, name, _, _) { name == old @bench_name or request == :bench(name) }
+  claim @bench_name == old @bench_name or request == :bench(@bench_name)
 
   match request {
     :status => at_bench(@bench_name, station => reply.status(@bench_name, station))

@@ -54,10 +54,13 @@ Angles are in degrees, in steps of 0.01. Delays, windows and bins are in nanosec
 | `scan SECONDS ANGLES_A ANGLES_B` | Starts a count at each of b's angles for each of a's, and returns the scan's number at once. A scan has up to 100 points, and up to 600 s of counting. |
 | `table SCAN` | Lists the count numbers, angles, totals and pairs of a scan's finished points. |
 | `stop` | Ends the bench's running count and scan, if any. Moves carry on, and a pending `wait` then waits only for them. |
+| `reset` | Puts the source, the stray light, the delays, the window and the seed back to their starting values, restarts the seed's series, and starts turning both polarizers to 0. |
 
-A count has `valid=no` if, at any time during it, a polarizer `moved`, a detector was `tripped`, or `source` or `light` set a rate other than the one in force (`light_changed`). You still get its numbers.
+A count has `valid=no` if, at any time during it, a polarizer `moved`, a detector was `tripped`, or `source`, `light` or `reset` set a rate other than the one in force (`light_changed`). You still get its numbers.
 
 A bench keeps its latest 100 counts, including one that's running. Any connection at that bench can read a finished one, even while a later one runs, so scripts can take turns at a bench without losing results. A stopped count keeps its number, its place among the 100 and its place in the seed's series, but can't be read.
+
+A bench is as its last user left it, so begin a script with `reset` and `wait`. A reset keeps the bench's counts and scans, and their numbering. It doesn't end a running count, gives `busy` while a scan runs, and leaves a tripped detector off. To take over a bench in any state, send `stop`, `reset`, `restart a`, `restart b` and `wait`.
 
 The error codes are `usage`, `busy`, `no_count`, `stopped`, `no_scan`, `too_bright` and `lab_full`, and three that close the connection: `unknown`, `too_long` and `full`.
 
@@ -71,7 +74,7 @@ The error codes are `usage`, `busy`, `no_count`, `stopped`, `no_scan`, `too_brig
     > table 1
     ok scan=1 state=done valid=yes tripped=no light_changed=no points=4 counts=1,2,3,4 angle_a=0.00,0.00,0.00,0.00 angle_b=0.00,30.00,60.00,90.00 singles_a=1226,1268,1287,1234 singles_b=1175,1169,1204,1183 pairs=635,488,161,12
 
-A list of angles is either `0,45,0` or `FROM:TO:STEP`, which goes up or down in steps of 0.01 to 720, and never passes TO. For each point both polarizers turn together, and an ordinary count starts as soon as they're at rest. The scan goes on if you disconnect, or if a detector trips. While it runs, `scan`, `count`, `rotate`, `delay`, `window` and `seed` give `busy`, and so does `scan` while a count runs.
+A list of angles is either `0,45,0` or `FROM:TO:STEP`, which goes up or down in steps of 0.01 to 720, and never passes TO. For each point both polarizers turn together, and an ordinary count starts as soon as they're at rest. The scan goes on if you disconnect, or if a detector trips. While it runs, `scan`, `count`, `rotate`, `delay`, `window`, `seed` and `reset` give `busy`, and so does `scan` while a count runs.
 
 A table's state is `running`, `done` or `stopped`. It's marked `tripped` or `light_changed` as a count is, but over the whole scan, moves included. It has `valid=yes` only when it's done and has neither mark.
 
@@ -92,16 +95,17 @@ Both photons of a pair pass with probability (1 + 0.97 cos 2(α − β)) / 4, an
 Proved for all inputs, and where each proof stops:
 - **Pairs.** No detection is in two pairs. Each pair is one detection from each channel, within the count's window, and the listed pairs are the first that were counted. It's only tested that each detection reaches the matching once, and that no matching would find more pairs.
 - **Histograms.** Each bin has exactly the pairs whose delay is in it. The bins total `included`, `below` has the pairs before them, and `above` has the rest. Writing those numbers in the reply is only tested.
-- **Marks.** A count is marked `moved` if a polarizer is moving when it starts or after any adjustment during it, and never otherwise. The same goes for `tripped`. It's marked `light_changed` if `source` or `light` sets a rate other than the one in force while it runs, and never otherwise. A mark is never cleared. A count without `moved` had both polarizers at its starting angles throughout, one without `tripped` had both detectors on, and one without `light_changed` had its starting source and stray light. The replies to `result`, `pairs` and `histogram` each begin with those marks, and say `valid=yes` exactly when there are none. The reply to `result` ends with the source and the stray light from the count's start. The rest of each reply is only tested.
+- **Marks.** A count is marked `moved` if a polarizer is moving when it starts or after any adjustment during it, and never otherwise. The same goes for `tripped`. It's marked `light_changed` if `source`, `light` or `reset` sets a rate other than the one in force while it runs, and never otherwise. A mark is never cleared. A count without `moved` had both polarizers at its starting angles throughout, one without `tripped` had both detectors on, and one without `light_changed` had its starting source and stray light. The replies to `result`, `pairs` and `histogram` each begin with those marks, and say `valid=yes` exactly when there are none. The reply to `result` ends with the source and the stray light from the count's start. The rest of each reply is only tested.
 - **Kept counts.** A bench has exactly the counts with its 100 highest numbers, each under its own number, and refuses only one that's running or was stopped. What a finished count recorded stays the same through any adjustment, new count, scan or `stop`, until 100 newer ones have started. A refused `count` changes nothing. It's only tested that the same record gives the same reply, word for word, on any connection, including one that has read it before.
-- **A scan's points.** A scan has the grid that its two lists give, and is within both limits. Each finished point's count has that point's angles, no `moved` mark, the scan's length, the window, delays and seed from when the scan was accepted, and the next place in the seed's series. While a scan runs, `scan`, `count`, `rotate`, `delay`, `window` and `seed` are refused and change nothing, and no other adjustment is refused as `busy`. It's only tested that the lists are read correctly, that each step comes on time, and that the numbers equal those taken by hand.
+- **A scan's points.** A scan has the grid that its two lists give, and is within both limits. Each finished point's count has that point's angles, no `moved` mark, the scan's length, the window, delays and seed from when the scan was accepted, and the next place in the seed's series. While a scan runs, `scan`, `count`, `rotate`, `delay`, `window`, `seed` and `reset` are refused and change nothing, and no other adjustment is refused as `busy`. It's only tested that the lists are read correctly, that each step comes on time, and that the numbers equal those taken by hand.
 - **Tables.** A scan is marked `tripped` if a detector is off when it's accepted or after any adjustment during it, and `light_changed` if `source` or `light` sets another rate while it runs, and never otherwise. The reply to `table` begins with the state and those marks, and says `valid=yes` exactly when it's done and has neither. Such a table has every point, and each is a valid count in the same light. A table has the finished points in order, from the same records that `result` reads. It's given for exactly those of the latest 10 scans that have lost no count. Once a scan has ended, its record and its counts' records stay the same while it's kept. Writing the six lists from those records is only tested, including on a connection that has read them before.
 - **Stopping.** After `stop`, no count or scan is running. It leaves the moves, the settings and the finished points alone, and uses up no number. If nothing was running, it changes nothing.
-- **Trips.** On a bench, the source and the stray light stay as a caller last set them. A detector trips exactly when they're too much for it. Only its own restart turns it back on, and that's refused exactly while there's too much light.
+- **Resetting.** After an accepted `reset`, the source, the stray light, the delays, the window, the seed and its place in its series are those of a new bench, whatever they were before. Each polarizer turns from where it is, and is at 0° once it's at rest. A reset neither trips nor restarts a detector, and starts or stops no count.
+- **Trips.** On a bench, the source and the stray light stay as a caller last set or reset them. A detector trips exactly when they're too much for it. Only its own restart turns it back on, and that's refused exactly while there's too much light.
 - **Dead time.** A detector misses a photon exactly when it comes within 50 ns after the last one that it reported. It's only tested that every photon goes through its channel's detector.
-- **Settings.** A polarizer only turns when it's told to, and nears its target at 50° a second, however often it's redirected. The window, the delays and the seed stay as they were set, and a count keeps those that it started with.
+- **Settings.** A polarizer only turns when it's told to, and nears its target at 50° a second, however often it's redirected. The window, the delays and the seed stay as they were set or reset, and a count keeps those that it started with.
 - **Changes during a count.** Each 10 ms of a count is worked out from the angles, the light and the detectors as they were at the start of that 10 ms. Turning those into photons is only tested.
-- **Benches.** Using one bench doesn't change another, except that a new name may clear some away in a full lab. Apart from a running scan's own moves and counts, a command makes no adjustment, and starts or stops nothing, other than what it asks for. It's only tested which benches are cleared, that a command is read correctly and carried out at the caller's bench, and that its reply is about the right count.
+- **Benches.** Using one bench doesn't change another, except that a new name may clear some away in a full lab. Only `bench` uses a bench other than the caller's, or moves the caller there. Apart from a running scan's own moves and counts, a command makes no adjustment, and starts or stops nothing, other than what it asks for. It's only tested which benches are cleared, that a command is read correctly and carried out, and that its reply is about the right count.
 
 Checked at run time: the proofs about time rely on the clock never going back at a bench. That's checked at each command, and at each move and count of a scan.
 

@@ -92,20 +92,28 @@ A bench keeps its latest 10 scans, but drops one as soon as any of its counts is
 Both photons of a pair pass with probability (1 + 0.97 cos 2(α − β)) / 4, and each alone with probability ½. A detector trips when half the source's rate plus its stray light is over 1,000,000 a second.
 
 ## What's proved and what's tested
-Proved for all inputs, and where each proof stops:
-- **Pairs.** No detection is in two pairs. Each pair is one detection from each channel, within the count's window, and the listed pairs are the first that were counted. It's only tested that each detection reaches the matching once, and that no matching would find more pairs.
-- **Histograms.** Each bin has exactly the pairs whose delay is in it. The bins total `included`, `below` has the pairs before them, and `above` has the rest. Writing those numbers in the reply is only tested.
-- **Marks.** A count is marked `moved` if a polarizer is moving when it starts or after any adjustment during it, and never otherwise. The same goes for `tripped`. It's marked `light_changed` if `source`, `light` or `reset` sets a rate other than the one in force while it runs, and never otherwise. A mark is never cleared. A count without `moved` had both polarizers at its starting angles throughout, one without `tripped` had both detectors on, and one without `light_changed` had its starting source and stray light. The replies to `result`, `pairs` and `histogram` each begin with those marks, and say `valid=yes` exactly when there are none. The reply to `result` ends with the source and the stray light from the count's start. The rest of each reply is only tested.
-- **Kept counts.** A bench has exactly the counts with its 100 highest numbers, each under its own number, and refuses only one that's running or was stopped. What a finished count recorded stays the same through any adjustment, new count, scan or `stop`, until 100 newer ones have started. A refused `count` changes nothing. It's only tested that the same record gives the same reply, word for word, on any connection, including one that has read it before.
-- **A scan's points.** A scan has the grid that its two lists give, and is within both limits. Each finished point's count has that point's angles, no `moved` mark, the scan's length, the window, delays and seed from when the scan was accepted, and the next place in the seed's series. While a scan runs, `scan`, `count`, `rotate`, `delay`, `window`, `seed` and `reset` are refused and change nothing, and no other adjustment is refused as `busy`. It's only tested that the lists are read correctly, that each step comes on time, and that the numbers equal those taken by hand.
-- **Tables.** A scan is marked `tripped` if a detector is off when it's accepted or after any adjustment during it, and `light_changed` if `source` or `light` sets another rate while it runs, and never otherwise. The reply to `table` begins with the state and those marks, and says `valid=yes` exactly when it's done and has neither. Such a table has every point, and each is a valid count in the same light. A table has the finished points in order, from the same records that `result` reads. It's given for exactly those of the latest 10 scans that have lost no count. Once a scan has ended, its record and its counts' records stay the same while it's kept. Writing the six lists from those records is only tested, including on a connection that has read them before.
+The rules below are proved for all inputs. They share three gaps, which are only tested:
+- **Commands.** That a line is read correctly, is carried out, and finds its bench as it was left.
+- **Numbers.** That a count's seed, angles and light give the right photons, that each photon goes through its channel's detector, and that each detection is offered for pairing once, with its channel's delay added.
+- **Replies.** That a reply shows the right count or scan, with the same words each time and on any connection. Two parts of the wording are proved: `result`, `pairs`, `histogram` and `table` begin with the right marks and `valid`, and `result` ends with the light at the count's start.
+
+The rules:
+- **Pairs.** No detection is in two pairs. Each pair is one detection from each channel, within the count's window, and the listed pairs are the first that were counted. Finding as many pairs as possible is only tested.
+- **Histograms.** Each bin has exactly the pairs whose delay is in it. The bins total `included`, `below` has the pairs before them, and `above` has the rest.
+- **Marks.** A count is marked `moved` exactly when a polarizer turned during it, `tripped` exactly when a detector was off, and `light_changed` exactly when the source or the stray light changed. A mark is never cleared. A count is valid exactly when it has none, and then it had its starting angles and light throughout.
+- **Kept counts.** A bench keeps exactly its latest 100 counts, and any of them can be read unless it's running or was stopped. Nothing changes a finished count while it's kept. A refused `count` changes nothing.
+- **A scan's points.** A scan has the grid that its two lists give, with at most 100 points and 600 s of counting. Each finished point was counted for the scan's SECONDS, with both polarizers at rest at its angles. It has the window, delays and seed that the scan began with, and the next place in the seed's series. It's only tested that each step comes on time, and that the numbers equal those taken by hand.
+- **During a scan.** `scan`, `count`, `rotate`, `delay`, `window`, `seed` and `reset` are refused and change nothing. `source`, `light` and `restart` never give `busy`.
+- **Tables.** A scan is marked `tripped` exactly when a detector was off during it, and `light_changed` exactly when the source or the stray light changed. Its table has the finished points in order, from the same counts that `result` reads. It's valid exactly when the scan is done and has neither mark, and then it has every point, each a valid count in the same light.
+- **Kept scans.** A bench keeps exactly those of its latest 10 scans that have lost no count. Nothing changes a scan that has ended, or its counts, while it's kept.
 - **Stopping.** After `stop`, no count or scan is running. It leaves the moves, the settings and the finished points alone, and uses up no number. If nothing was running, it changes nothing.
-- **Resetting.** After an accepted `reset`, the source, the stray light, the delays, the window, the seed and its place in its series are those of a new bench, whatever they were before. Each polarizer turns from where it is, and is at 0° once it's at rest. A reset neither trips nor restarts a detector, and starts or stops no count.
-- **Trips.** On a bench, the source and the stray light stay as a caller last set or reset them. A detector trips exactly when they're too much for it. Only its own restart turns it back on, and that's refused exactly while there's too much light.
-- **Dead time.** A detector misses a photon exactly when it comes within 50 ns after the last one that it reported. It's only tested that every photon goes through its channel's detector.
-- **Settings.** A polarizer only turns when it's told to, and nears its target at 50° a second, however often it's redirected. The window, the delays and the seed stay as they were set or reset, and a count keeps those that it started with.
-- **Changes during a count.** Each 10 ms of a count is worked out from the angles, the light and the detectors as they were at the start of that 10 ms. Turning those into photons is only tested.
-- **Benches.** Using one bench doesn't change another, except that a new name may clear some away in a full lab. Only `bench` uses a bench other than the caller's, or moves the caller there. Apart from a running scan's own moves and counts, a command makes no adjustment, and starts or stops nothing, other than what it asks for. It's only tested which benches are cleared, that a command is read correctly and carried out, and that its reply is about the right count.
+- **Resetting.** After an accepted `reset`, the source, the stray light, the delays, the window, the seed and its place in its series are those of a new bench, whatever they were before. Each polarizer turns from where it is, and comes to rest at 0°. A reset neither trips nor restarts a detector.
+- **Trips.** A detector trips exactly when the source and its stray light are too much for it. Only its own `restart` turns it back on, and that's refused exactly while there's too much light.
+- **Dead time.** A detector misses a photon exactly when it arrives less than 50 ns after the last one that it detected. Jitter is added afterward.
+- **Settings.** The source, the stray light, the window, the delays and the seed stay as they were last set or reset. A count keeps the window, delays and seed that it started with. A polarizer only turns when it's told to, and nears its target at 50° a second, however often it's redirected.
+- **Changes during a count.** Each 10 ms of a count is worked out from the angles, the light and the detectors as they were at the start of that 10 ms.
+- **Benches.** Only `bench` reaches a bench other than yours, or moves you there. Using one bench doesn't change another, except that a new name may clear some away in a full lab. It's only tested which ones are cleared.
+- **Nothing unasked.** A command changes no setting, and starts or stops nothing, other than what it asks for. A running scan makes its own moves and counts. One part is only tested: that a running count isn't stopped by `reset`, `restart`, `rotate` or a change of setting.
 
 Checked at run time: the proofs about time rely on the clock never going back at a bench. That's checked at each command, and at each move and count of a scan.
 

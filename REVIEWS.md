@@ -25,3 +25,24 @@ I made these slips in a scratch copy, and the claims of the functions that I cha
 - `reset`, or any other adjustment, stops a running count. README.md had called it proved that this can't happen.
 - A channel's delay is subtracted instead of added.
 - A bench is replaced by a new one after an idle hour.
+
+## 2027-01-07, second review, at bd6406c
+**No bug found.** The program hasn't changed since the review above, so its five points still stand.
+
+### What I tried, on the built server
+- **Random numbers.** 8,300 counts from 83 seeds, including neighbors and the largest. No two began with the same pairs, and their pair totals had Poisson's mean and variance.
+- **Known answers.** Dark counts, dead-time losses, accidental pairs, a count during a move, and a count with a trip and a restart in it, each against a formula.
+- **One setting changed,** for 120 random counts. Adding the same delay to both channels only shifted the times, and a wider window never lost pairs or changed the totals.
+- **The most that a connection has to hold.** Seven scans of up to 600 s, with the light changed about every 4 ms. Their tables were read during and after them, mixed with results, histograms and other benches' tables.
+- **Crowds.** 3,000 callers asking for one result, and 100 asking for the brightest. Each group got one answer. Also a full server, a caller that sent 4,000 requests before reading any, and callers that hung up during a `wait` or a `result`.
+- **Text.** CRLF at the line limit, tabs, a byte order mark, no-break spaces, decimal commas, exponents, HTTP, and commands queued behind a line that closes the connection.
+- **The process.** Suspending it for 6 s in a scan, which gave the same table, a low memory limit, and odd `--listen` values.
+
+### For the owner to decide
+All of these were seen. README.md names the limits behind 8 and 9.
+
+6. **The Bell example isn't safe at a bench that someone else is using.** This follows from point 1. When another connection sent `wait` and `reset` during its first scan, it printed `S = 2.74` instead of 2.75 with no warning, 5 times out of 5. When a second run started 0.2 s later at the same bench, the first stopped with `busy`, 150 times out of 150. Without a bench name, it has neither problem.
+7. **A half-sent line closes the connection after 60 s, with no message.** I sent `rotate a ` and paused, as a student might at a terminal that sends each key. NOTES.md only mentions 30 idle minutes and a full server. The bench is kept, but a new connection starts at `main`.
+8. **One caller's long results can hold up everyone's short ones.** With 100 of the brightest 60 s results being worked out on 4 cores, the `result` of a 0.01 s count at another bench took 57 s. `status` still answered at once.
+9. **When memory runs out, callers are cut off with no error line.** With `STET_MEMORY=128M`, changing the light throughout scans at 200 benches filled it in 73 s. That caller was cut off, and so was a newcomer who sent `bench fresh`. Each left a panic in the log, which is the server library's way of refusing. The server stayed up, and an earlier bench could still count and read its results.
+10. **A decimal comma in a scan is read as two angles.** `scan 0.001 0 22,5` counts at 22° and 5°, and says `valid=yes`. That follows README.md, and the replies show `points=2` and the angles, but students in Vienna may mean 22.5. `window 1,5` gives `usage`.

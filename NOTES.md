@@ -1,14 +1,15 @@
 # Notes
 
 ## Open questions
-- **Should `reset` end a running scan?** For now it gives `busy` and changes nothing, as `rotate`, `delay`, `window` and `seed` do. Resetting under a scan would break rule 9, and ending it could lose someone else's work. `wait` or `stop` comes first.
-- **Should `reset` turn a tripped detector back on?** For now it doesn't, by rule 4. It takes the light away, so `restart` then works.
+None.
 
 The owner has settled these:
 - **The protocol is our own,** and needn't match the real table's.
 - **"The light remains" means that it's still over the trip limit.** A detector restarts without needing darkness.
 - **Callers are trusted,** so there's no sign-in and there are no quotas.
 - **Connections start at the shared bench `main`.**
+- **`reset` gives `busy` while a scan runs, and leaves a tripped detector off.**
+- **A comma in a list of angles always separates two angles.**
 
 ## Rules that must always hold
 1. No detection is counted in two pairs, and the two detections of a pair are within the window.
@@ -24,6 +25,8 @@ The owner has settled these:
 11. Once my scan has ended, its table stays the same for as long as it's kept.
 12. Once `reset` has replied `ok` and the polarizers have come to rest, the source, the stray light, the delays, the window, the seed, its place in its series and the angles don't depend on what anyone set before it.
 13. My `reset` changes nothing at any other bench.
+14. Two valid results that show the same settings, angles, seed and place have the same totals and pairs. So do two valid tables.
+15. Whatever anyone else does at its bench, the Bell example prints S = 2.75 or stops with an error.
 
 ## Other rules
 - A detection pairs with the earliest free one on the other channel that's within the window, even if a later one is nearer. So a wide window under bright light skews the histogram.
@@ -32,7 +35,7 @@ The owner has settled these:
 - A count is marked `light_changed` if `source`, `light` or `reset` sets a rate other than the one in force while it runs, even too briefly or too late to reach its numbers. Putting the old rate back doesn't clear the mark, and a refused command doesn't set it. A change that also trips a detector gives both marks.
 - A `reset` doesn't stop a running count, and only marks it if it turns a polarizer or changes the light. The next count is the first of seed 1's series.
 - A `reset` sets the source and the stray light together, so it never trips a detector.
-- A result shows the source and the stray light as they were when its `count` was accepted, even if they changed in that same microsecond.
+- A result or a table shows the settings, the light, the seed and the place as they were when its `count` or `scan` was accepted, even if they changed in that same microsecond. A scan that's stopped before its first count shows a place, but doesn't use it up.
 - A bench runs one count at a time. Counts are independent, so add several to measure for over 60 s.
 - A bench keeps the counts with its 100 highest numbers, including one that's running. Any connection there can read a finished one, even while a later one runs. The running one gives `busy`, a stopped one gives `stopped`, and any other number gives `no_count`, even on a connection that has read it before. A refused `count` discards nothing.
 - A polarizer doesn't take the short way around: 350° to 0° takes 7 s. A new `rotate` redirects it from where it is, and one to the angle that it's resting at isn't a move.

@@ -74,7 +74,7 @@ The error codes are `usage`, `busy`, `no_count`, `stopped`, `no_scan`, `too_brig
     > table 1
     ok scan=1 state=done valid=yes tripped=no light_changed=no points=4 counts=1,2,3,4 angle_a=0.00,0.00,0.00,0.00 angle_b=0.00,30.00,60.00,90.00 singles_a=1226,1268,1287,1234 singles_b=1175,1169,1204,1183 pairs=635,488,161,12
 
-A list of angles is either `0,45,0` or `FROM:TO:STEP`, which goes up or down in steps of 0.01 to 720, and never passes TO. For each point both polarizers turn together, and an ordinary count starts as soon as they're at rest. The scan goes on if you disconnect, or if a detector trips. While it runs, `scan`, `count`, `rotate`, `delay`, `window`, `seed` and `reset` give `busy`, and so does `scan` while a count runs.
+A list of angles is either `0,45,0` or `FROM:TO:STEP`, which goes up or down in steps of 0.01 to 720, and never passes TO. Decimals take a point, and a comma always separates two angles, so `22,5` is 22° and 5°. For each point both polarizers turn together, and an ordinary count starts as soon as they're at rest. The scan goes on if you disconnect, or if a detector trips. While it runs, `scan`, `count`, `rotate`, `delay`, `window`, `seed` and `reset` give `busy`, and so does `scan` while a count runs.
 
 A table's state is `running`, `done` or `stopped`. It's marked `tripped` or `light_changed` as a count is, but over the whole scan, moves included. It has `valid=yes` only when it's done and has neither mark.
 

@@ -24,7 +24,7 @@ Send one command on each line, and get one line back. A reply is `ok` with any N
     > wait
     ok
     > result 1
-    ok count=1 valid=yes moved=no tripped=no light_changed=no seconds=1.000 angle_a=0.00 angle_b=0.00 delay_a=0.0 delay_b=0.0 window=20.0 singles_a=6255 singles_b=5911 pairs=3201 source=20000 light_a=0 light_b=0
+    ok count=1 valid=yes moved=no tripped=no light_changed=no seconds=1.000 angle_a=0.00 angle_b=0.00 delay_a=0.0 delay_b=0.0 window=20.0 singles_a=6255 singles_b=5911 pairs=3201 source=20000 light_a=0 light_b=0 seed=42 place=1
     > histogram 1 5 0.5 9
     ok count=1 valid=yes moved=no tripped=no light_changed=no start=5.0 width=0.5 included=3199 below=2 above=0 bins=0,5,141,666,1141,921,297,28,0
     > light a 2000000
@@ -48,7 +48,7 @@ Angles are in degrees, in steps of 0.01. Delays, windows and bins are in nanosec
 | `seed NUMBER` | Restarts the random numbers. The same seed and settings give the same series of counts. It starts at 1. |
 | `count SECONDS` | Starts a count of 0.001 to 60 s, in real time, and returns its number at once. |
 | `wait` | Replies when the moves, the count and the whole scan that are under way have ended. |
-| `result COUNT` | Gives a finished count's settings, each channel's total, its number of pairs, and the source and stray light at its start. |
+| `result COUNT` | Gives a finished count's settings, each channel's total, its number of pairs, the source and stray light at its start, and its `seed` and `place`. |
 | `pairs COUNT` | Lists the times of its first 1000 pairs as `A:B`, in ns from the count's start. |
 | `histogram COUNT START WIDTH BINS` | Sorts its pairs by delay into up to 10001 bins. A bin includes its lower edge. Pairs outside the bins are totaled in `below` and `above`. |
 | `scan SECONDS ANGLES_A ANGLES_B` | Starts a count at each of b's angles for each of a's, and returns the scan's number at once. A scan has up to 100 points, and up to 600 s of counting. |
@@ -57,6 +57,8 @@ Angles are in degrees, in steps of 0.01. Delays, windows and bins are in nanosec
 | `reset` | Puts the source, the stray light, the delays, the window and the seed back to their starting values, restarts the seed's series, and starts turning both polarizers to 0. |
 
 A count has `valid=no` if, at any time during it, a polarizer `moved`, a detector was `tripped`, or `source`, `light` or `reset` set a rate other than the one in force (`light_changed`). You still get its numbers.
+
+A count's `place` is its place in its seed's series. It's 1 for the first count at a new bench, or after `seed` or `reset`.
 
 A bench keeps its latest 100 counts, including one that's running. Any connection at that bench can read a finished one, even while a later one runs, so scripts can take turns at a bench without losing results. A stopped count keeps its number, its place among the 100 and its place in the seed's series, but can't be read.
 
@@ -95,7 +97,7 @@ Both photons of a pair pass with probability (1 + 0.97 cos 2(α − β)) / 4, an
 The rules below are proved for all inputs. They share three gaps, which are only tested:
 - **Commands.** That a line is read correctly, is carried out, and finds its bench as it was left.
 - **Numbers.** That a count's seed, angles and light give the right photons, that each photon goes through its channel's detector, and that each detection is offered for pairing once, with its channel's delay added.
-- **Replies.** That a reply shows the right count or scan, with the same words each time and on any connection. Two parts of the wording are proved: `result`, `pairs`, `histogram` and `table` begin with the right marks and `valid`, and `result` ends with the light at the count's start.
+- **Replies.** That a reply shows the right count or scan, with the same words each time and on any connection. Two parts of the wording are proved: `result`, `pairs`, `histogram` and `table` begin with the right marks and `valid`, and `result` ends with the light, the seed and the place that its count started with.
 
 The rules:
 - **Pairs.** No detection is in two pairs. Each pair is one detection from each channel, within the count's window, and the listed pairs are the first that were counted. Finding as many pairs as possible is only tested.

@@ -24,6 +24,9 @@ pub data Settings {
   delays: Both<Delay> = Both { a: 0, b: 0 },
 }
 
+// Returns the place in the seed's series of a count that starts with these settings.
+pub fn Settings.place(self) -> Int { @counts_since_seed + 1 }
+
 // The optics from a slice's start until the next phase.
 data Phase { from_ms: Int, optics: Optics }
 

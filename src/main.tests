@@ -36,7 +36,7 @@ fn measure(connection: Str, seconds: Str) -> Text {
 const seed_42_result: Str =
   "ok count=1 valid=yes moved=no tripped=no light_changed=no seconds=1.000"
     + " angle_a=0.00 angle_b=0.00 delay_a=0.0 delay_b=0.0 window=20.0 singles_a=6255 singles_b=5911"
-    + " pairs=3201 source=20000 light_a=0 light_b=0"
+    + " pairs=3201 source=20000 light_a=0 light_b=0 seed=42 place=1"
 
 test "the session in README.md runs as shown" with scenarios {
   with_server(() => {
@@ -72,7 +72,7 @@ test "a result gives each channel its own angle, delay and total" with scenarios
     expect result
       == "ok count=1 valid=no moved=yes tripped=yes light_changed=no seconds=1.000 angle_a=12.50"
         + " angle_b=-30.00 delay_a=1.5 delay_b=-4.0 window=8.0 singles_a=0 singles_b={singles_b}"
-        + " pairs=0 source=20000 light_a=2000000 light_b=0"
+        + " pairs=0 source=20000 light_a=2000000 light_b=0 seed=1 place=1"
   })
 }
 
@@ -121,7 +121,7 @@ test "a change of light that's undone at once marks that count, and not the next
         .starts_with("ok count=1 valid=no moved=no tripped=no light_changed=yes ")
     }
 
-    expect ask("ada", "result 1").ends_with(" source=20000 light_a=0 light_b=500")
+    expect ask("ada", "result 1").ends_with(" source=20000 light_a=0 light_b=500 seed=1 place=1")
     expect field(measure("ada", "0.1"), "valid") == "yes"
   })
 }
@@ -336,6 +336,7 @@ test "a stopped count keeps its number and its place in the series, and can't be
     second = measure("ada", "1")
     expect second.starts_with("ok count=2 valid=yes ")
     expect second.contains(" singles_a=6498 singles_b=6006 pairs=3344 ")
+    expect second.ends_with(" seed=42 place=2")
 
     expect ask("max", "stop") == "ok"
     expect ask("max", "result 2") == second
@@ -374,7 +375,7 @@ test "a seed repeats its series of counts, whenever they are taken" with scenari
     expect ask("ada", "seed 42") == "ok"
     first = numbers_of(measure("ada", "0.5"))
     second = numbers_of(measure("ada", "0.5"))
-    expect first != second
+    expect first.cut_text(" seed=").0 != second.cut_text(" seed=").0
     expect numbers_of(ask("max", "result 2")) == second
 
     wait(1234ms)
@@ -383,7 +384,7 @@ test "a seed repeats its series of counts, whenever they are taken" with scenari
     expect numbers_of(measure("max", "0.5")) == second
 
     expect ask("max", "seed 43") == "ok"
-    expect numbers_of(measure("max", "0.5")) != first
+    expect numbers_of(measure("max", "0.5")).cut_text(" seed=").0 != first.cut_text(" seed=").0
   })
 }
 
@@ -726,7 +727,7 @@ test "a scan's table lists its points, and then stays the same" with scenarios {
       expect ask(student, "result 2")
         == "ok count=2 valid=yes moved=no tripped=no light_changed=no seconds=0.200 angle_a=0.00"
           + " angle_b=30.00 delay_a=0.0 delay_b=0.0 window=20.0 singles_a=1268 singles_b=1169"
-          + " pairs=488 source=20000 light_a=0 light_b=0"
+          + " pairs=488 source=20000 light_a=0 light_b=0 seed=42 place=2"
       tell("ada", ["source 0", "stop", "light a 2000000"])
     }
   })
@@ -901,7 +902,7 @@ test "a reset turns the polarizers back from where they are, and a wait lasts fo
 const seed_1_result: Str =
   "valid=yes moved=no tripped=no light_changed=no seconds=0.200 angle_a=0.00 angle_b=0.00"
     + " delay_a=0.0 delay_b=0.0 window=20.0 singles_a=1284 singles_b=1216 pairs=684"
-    + " source=20000 light_a=0 light_b=0"
+    + " source=20000 light_a=0 light_b=0 seed=1 place=1"
 
 test "a reset starts seed 1's series again, and keeps the counts and their numbering"
     with scenarios {
@@ -1021,6 +1022,16 @@ test "a scan that races with a reset has all of the old settings or none" with s
       expect replies[0] == "err busy scan 1 is still running"
       expect field(reply, "pairs") == "1626,1250"
     }
+  })
+}
+
+test "a result shows the seed and the place that its count had" with scenarios {
+  with_server(() => {
+    tell("ada", ["seed 42", "count 1", "wait", "count 1", "wait", "seed 7"])
+    expect ask("ada", "result 1") == seed_42_result
+    expect ask("ada", "result 2").ends_with(
+      " singles_a=6498 singles_b=6006 pairs=3344 source=20000 light_a=0 light_b=0 seed=42 place=2"
+    )
   })
 }
 

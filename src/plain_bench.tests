@@ -46,7 +46,7 @@ type Arm {
 
 type Count {
   settings: Text,
-  light: Text,
+  light_and_seed: Text,
   moved: Bool = false,
   tripped: Bool = false,
   light_changed: Bool = false,
@@ -69,6 +69,7 @@ pub type PlainBench {
   source: Int = 20_000,
   window: Int = 20,
   seed: Int = 1,
+  place: Int = 1,            // of the next count
   counts: List<Count> = [],  // all that were ever started
   is_counting: Bool = false,
   scans: List<Scan> = [],  // all that were ever started
@@ -155,6 +156,7 @@ fn PlainBench.obey(edit self, request: Request) -> (Text, Text) {
     }
     :seed(n) => {
       @seed = n
+      @place = 1
       "seed {n}"
     }
     :count => {
@@ -189,6 +191,7 @@ fn PlainBench.obey(edit self, request: Request) -> (Text, Text) {
       @source = 20_000
       @window = 20
       @seed = 1
+      @place = 1
       for edit arm in @arms { arm = Arm { angle: arm.angle, is_tripped: arm.is_tripped } }
       "reset"
     }
@@ -220,12 +223,16 @@ fn PlainBench.is_too_bright(self, side: Side) -> Bool {
   F64(@source) / 2.0 + F64(@arms[Int(side)].light) > 1e6
 }
 
+fn PlainBench.light_and_seed(self) -> Text {
+  "source={@source} light_a={@arms[0].light} light_b={@arms[1].light} seed={@seed} place={@place}"
+}
+
 fn PlainBench.start_count(edit self) -> Text {
   if @is_counting { return "err busy count {@counts.size} is still running" }
   settings = "seconds=0.005 angle_a={@arms[0].angle}.00 angle_b={@arms[1].angle}.00"
     + " delay_a={@arms[0].delay}.0 delay_b={@arms[1].delay}.0 window={@window}.0"
-  light = "source={@source} light_a={@arms[0].light} light_b={@arms[1].light}"
-  @counts.push(Count { settings, light })
+  @counts.push(Count { settings, light_and_seed: @light_and_seed() })
+  @place += 1
   @is_counting = true
   "ok count={@counts.size}"
 }
@@ -244,7 +251,7 @@ fn PlainBench.result_without_totals(self, number: Int) -> Text {
   is_valid = not count.moved and not count.tripped and not count.light_changed
   "ok count={number} valid={yes_or_no(is_valid)}"
     + " moved={yes_or_no(count.moved)} tripped={yes_or_no(count.tripped)}"
-    + " light_changed={yes_or_no(count.light_changed)} {count.settings} {count.light}"
+    + " light_changed={yes_or_no(count.light_changed)} {count.settings} {count.light_and_seed}"
 }
 
 fn PlainBench.start_scan(edit self, take points: List<(Int, Int)>) -> Text {

@@ -33,16 +33,15 @@ pub fn status(name: Str, station: Station) -> Text {
 
 pub fn totals(measurement: Measurement) -> Text {
   claim starts_with_marks(result, measurement.count)
-  claim ends_with_light(result, measurement.count.light)
+  claim ends_with_light_and_seed(result, measurement.count.light, measurement.count.settings)
 
   Measurement { count, correlator } = measurement
-  Settings { window, delays, .. } = count.settings
   var line = heading(count)
   line += " seconds={count.length} angle_a={count.angles.a} angle_b={count.angles.b}"
-  line += " delay_a={delays.a} delay_b={delays.b} window={window}"
+  line += delays_and_window(count.settings)
   line += " singles_a={correlator.singles.a} singles_b={correlator.singles.b}"
   line += " pairs={correlator.pair_count}"
-  line += " source={count.light.source} light_a={count.light.stray.a} light_b={count.light.stray.b}"
+  line += light_and_seed(count.light, count.settings)
   line
 }
 
@@ -82,8 +81,11 @@ spec fn starts_with_marks(line: Str, count: Count) -> Bool {
   line.starts_with("ok count={count.number} {marks} ")
 }
 
-spec fn ends_with_light(line: Str, light: Light) -> Bool {
-  line.ends_with(" source={light.source} light_a={light.stray.a} light_b={light.stray.b}")
+spec fn ends_with_light_and_seed(line: Str, light: Light, settings: Settings) -> Bool {
+  line.ends_with(
+    " source={light.source} light_a={light.stray.a} light_b={light.stray.b}"
+      + " seed={settings.seed} place={settings.counts_since_seed + 1}"
+  )
 }
 
 fn heading(count: Count) -> Text {
@@ -91,6 +93,15 @@ fn heading(count: Count) -> Text {
   line += " moved={yes_or_no(count.saw_motion)} tripped={yes_or_no(count.saw_trip)}"
   line += " light_changed={yes_or_no(count.saw_light_change)}"
   line
+}
+
+fn delays_and_window(settings: Settings) -> Text {
+  " delay_a={settings.delays.a} delay_b={settings.delays.b} window={settings.window}"
+}
+
+fn light_and_seed(light: Light, settings: Settings) -> Text {
+  " source={light.source} light_a={light.stray.a} light_b={light.stray.b}"
+    + " seed={settings.seed} place={settings.place()}"
 }
 
 pub fn scan_table(scan: Scan, rows: [Totals]) -> Text {

@@ -52,7 +52,7 @@ Angles are in degrees, in steps of 0.01. Delays, windows and bins are in nanosec
 | `pairs COUNT` | Lists the times of its first 1000 pairs as `A:B`, in ns from the count's start. |
 | `histogram COUNT START WIDTH BINS` | Sorts its pairs by delay into up to 10001 bins. A bin includes its lower edge. Pairs outside the bins are totaled in `below` and `above`. |
 | `scan SECONDS ANGLES_A ANGLES_B` | Starts a count at each of b's angles for each of a's, and returns the scan's number at once. A scan has up to 100 points, and up to 600 s of counting. |
-| `table SCAN` | Lists the count numbers, angles, totals and pairs of a scan's finished points. |
+| `table SCAN` | Lists the count numbers, angles, totals and pairs of a scan's finished points, and then what the scan was taken with. |
 | `stop` | Ends the bench's running count and scan, if any. Moves carry on, and a pending `wait` then waits only for them. |
 | `reset` | Puts the source, the stray light, the delays, the window and the seed back to their starting values, restarts the seed's series, and starts turning both polarizers to 0. |
 
@@ -74,11 +74,13 @@ The error codes are `usage`, `busy`, `no_count`, `stopped`, `no_scan`, `too_brig
     > wait
     ok
     > table 1
-    ok scan=1 state=done valid=yes tripped=no light_changed=no points=4 counts=1,2,3,4 angle_a=0.00,0.00,0.00,0.00 angle_b=0.00,30.00,60.00,90.00 singles_a=1226,1268,1287,1234 singles_b=1175,1169,1204,1183 pairs=635,488,161,12
+    ok scan=1 state=done valid=yes tripped=no light_changed=no points=4 counts=1,2,3,4 angle_a=0.00,0.00,0.00,0.00 angle_b=0.00,30.00,60.00,90.00 singles_a=1226,1268,1287,1234 singles_b=1175,1169,1204,1183 pairs=635,488,161,12 seconds=0.200 delay_a=0.0 delay_b=0.0 window=20.0 source=20000 light_a=0 light_b=0 seed=42 place=1
 
 A list of angles is either `0,45,0` or `FROM:TO:STEP`, which goes up or down in steps of 0.01 to 720, and never passes TO. Decimals take a point, and a comma always separates two angles, so `22,5` is 22° and 5°. For each point both polarizers turn together, and an ordinary count starts as soon as they're at rest. The scan goes on if you disconnect, or if a detector trips. While it runs, `scan`, `count`, `rotate`, `delay`, `window`, `seed` and `reset` give `busy`, and so does `scan` while a count runs.
 
 A table's state is `running`, `done` or `stopped`. It's marked `tripped` or `light_changed` as a count is, but over the whole scan, moves included. It has `valid=yes` only when it's done and has neither mark.
+
+In every state, a table ends with the length, delays, window, light and seed that its scan was accepted with, and the `place` of its first point, even if that never began. Someone else's change before your scan leaves it valid, so at a shared bench, check those against what you set.
 
 A bench keeps its latest 10 scans, but drops one as soon as any of its counts is discarded. So read a 100-point table before you count again.
 
@@ -97,7 +99,7 @@ Both photons of a pair pass with probability (1 + 0.97 cos 2(α − β)) / 4, an
 The rules below are proved for all inputs. They share three gaps, which are only tested:
 - **Commands.** That a line is read correctly, is carried out, and finds its bench as it was left.
 - **Numbers.** That a count's seed, angles and light give the right photons, that each photon goes through its channel's detector, and that each detection is offered for pairing once, with its channel's delay added.
-- **Replies.** That a reply shows the right count or scan, with the same words each time and on any connection. Two parts of the wording are proved: `result`, `pairs`, `histogram` and `table` begin with the right marks and `valid`, and `result` ends with the light, the seed and the place that its count started with.
+- **Replies.** That a reply shows the right count or scan, with the same words each time and on any connection. Three parts of the wording are proved: `result`, `pairs`, `histogram` and `table` begin with the right marks and `valid`, `result` ends with the light, the seed and the place that its count started with, and `table` ends with all that its scan was accepted with, from `seconds` to `place`.
 
 The rules:
 - **Pairs.** No detection is in two pairs. Each pair is one detection from each channel, within the count's window, and the listed pairs are the first that were counted. Finding as many pairs as possible is only tested.

@@ -634,6 +634,12 @@ fn tell(connection: Str, lines: [Str]) {
   for line in lines { expect ask(connection, line).starts_with("ok") }
 }
 
+// The end of a table, for a scan with a new bench's delays, window and stray light.
+fn taken_with(seconds: Str, source: Int = 20_000, seed: Int = 42, place: Int = 1) -> Text {
+  " seconds={seconds} delay_a=0.0 delay_b=0.0 window=20.0 source={source} light_a=0 light_b=0"
+    + " seed={seed} place={place}"
+}
+
 test "a scan's points are ordinary counts, which give the numbers that they do by hand"
     with scenarios {
   with_server(() => {
@@ -724,6 +730,7 @@ test "a scan's table lists its points, and then stays the same" with scenarios {
         == "ok scan=1 state=done valid=yes tripped=no light_changed=no points=4 counts=1,2,3,4"
           + " angle_a=0.00,0.00,0.00,0.00 angle_b=0.00,30.00,60.00,90.00"
           + " singles_a=1226,1268,1287,1234 singles_b=1175,1169,1204,1183 pairs=635,488,161,12"
+          + taken_with("0.200")
       expect ask(student, "result 2")
         == "ok count=2 valid=yes moved=no tripped=no light_changed=no seconds=0.200 angle_a=0.00"
           + " angle_b=30.00 delay_a=0.0 delay_b=0.0 window=20.0 singles_a=1268 singles_b=1169"
@@ -741,6 +748,7 @@ test "a scan goes on when everyone has disconnected" with scenarios {
     expect ask("max", "table 1").ends_with(
       " points=4 counts=2,3,4,5 angle_a=0.00,0.00,45.00,45.00 angle_b=20.00,5.00,20.00,5.00"
         + " singles_a=605,639,642,660 singles_b=583,595,603,594 pairs=284,336,279,201"
+        + taken_with("0.100", place: 2)
     )
     status = ask("max", "status")
     expect field(status, "count") == "5" and status.ends_with(" scan=1 scanning=no")
@@ -764,6 +772,7 @@ test "a scan that's stopped during its first move has used no count" with scenar
     expect status.ends_with(" scan=1 scanning=yes")
     rest = "valid=no tripped=no light_changed=no points=1"
       + " counts= angle_a= angle_b= singles_a= singles_b= pairs="
+      + taken_with("1.000")
     expect ask("max", "table 1") == "ok scan=1 state=running {rest}"
 
     expect ask("max", "stop") == "ok"
@@ -785,6 +794,7 @@ test "a change of light between two valid counts marks their scan" with scenario
     expect ask("ada", "table 1")
       == "ok scan=1 state=done valid=no tripped=no light_changed=yes points=2 counts=1,2"
         + " angle_a=0.00,0.00 angle_b=0.00,90.00 singles_a=615,306 singles_b=557,295 pairs=303,1"
+        + taken_with("0.100")
   })
 }
 
@@ -795,7 +805,7 @@ test "a trip marks a scan, and doesn't end it" with scenarios {
     tell("ada", ["light a 2000000", "wait"])
     reply = ask("ada", "table 1")
     expect reply.starts_with("ok scan=1 state=done valid=no tripped=yes light_changed=yes ")
-    expect reply.ends_with(" singles_a=615,0 singles_b=557,546 pairs=303,0")
+    expect reply.ends_with(" singles_a=615,0 singles_b=557,546 pairs=303,0" + taken_with("0.100"))
     expect field(ask("ada", "result 1"), "valid") == "yes"
     expect ask("ada", "result 2")
       .starts_with("ok count=2 valid=no moved=no tripped=yes light_changed=no ")
@@ -814,6 +824,7 @@ test "a scan that's stopped during a count keeps its finished points" with scena
     expect ask("ada", "table 1")
       == "ok scan=1 state=stopped valid=no tripped=no light_changed=no points=4 counts=1"
         + " angle_a=0.00 angle_b=0.00 singles_a=6255 singles_b=5911 pairs=3201"
+        + taken_with("1.000")
     expect ask("ada", "result 2").starts_with("err stopped ") and ask("ada", "result 3") == no_count
     expect measure("ada", "1").contains(" singles_a=6507 singles_b=6040 pairs=3330 ")
 
@@ -921,12 +932,14 @@ test "a reset keeps the tables and their numbering" with scenarios {
       == "ok scan=1 state=done valid=yes tripped=no light_changed=no points=2 counts=1,2"
         + " angle_a=0.00,0.00 angle_b=0.00,30.00 singles_a=3038,3115 singles_b=2896,2870"
         + " pairs=1626,1250"
+        + taken_with("0.200", source: 50_000)
     expect ask("ada", "scan 0.2 0 0,45") == "ok scan=2 points=2"
     tell("ada", ["wait"])
     expect ask("ada", "table 2")
       == "ok scan=2 state=done valid=yes tripped=no light_changed=no points=2 counts=3,4"
         + " angle_a=0.00,0.00 angle_b=0.00,45.00 singles_a=1284,1256 singles_b=1216,1180"
         + " pairs=684,336"
+        + taken_with("0.200", seed: 1)
   })
 }
 
@@ -1032,6 +1045,37 @@ test "a result shows the seed and the place that its count had" with scenarios {
     expect ask("ada", "result 2").ends_with(
       " singles_a=6498 singles_b=6006 pairs=3344 source=20000 light_a=0 light_b=0 seed=42 place=2"
     )
+  })
+}
+
+test "a table shows what its scan was accepted with, even if no point began" with scenarios {
+  with_server(() => {
+    tell("ada", ["seed 42", "source 50000", "light b 7000", "delay a 7.3", "window 1"])
+    tell("ada", ["count 1", "stop", "scan 0.2 0 0,30", "wait", "reset"])
+    expect ask("ada", "table 1")
+      == "ok scan=1 state=done valid=yes tripped=no light_changed=no points=2 counts=2,3"
+        + " angle_a=0.00,0.00 angle_b=0.00,30.00 singles_a=3082,3052 singles_b=3560,3622"
+        + " pairs=1547,1164 seconds=0.200 delay_a=7.3 delay_b=0.0 window=1.0 source=50000"
+        + " light_a=0 light_b=7000 seed=42 place=2"
+    expect ask("ada", "result 3").ends_with(" seed=42 place=3")
+
+    tell("ada", ["wait", "scan 1 90 0", "stop"])
+    expect ask("ada", "table 2")
+      == "ok scan=2 state=stopped valid=no tripped=no light_changed=no points=1 counts= angle_a="
+        + " angle_b= singles_a= singles_b= pairs= seconds=1.000 delay_a=0.0 delay_b=0.0 window=20.0"
+        + " source=20000 light_a=0 light_b=0 seed=1 place=1"
+  })
+}
+
+test "a table shows that someone else reset the bench before its scan" with scenarios {
+  with_server(() => {
+    tell("ada", ["seed 42", "delay a 7.3", "window 1"])
+    tell("max", ["reset"])
+    tell("ada", ["scan 0.2 0 0", "wait"])
+    expect ask("ada", "table 1")
+      == "ok scan=1 state=done valid=yes tripped=no light_changed=no points=1 counts=1 angle_a=0.00"
+        + " angle_b=0.00 singles_a=1284 singles_b=1216 pairs=684 seconds=0.200 delay_a=0.0"
+        + " delay_b=0.0 window=20.0 source=20000 light_a=0 light_b=0 seed=1 place=1"
   })
 }
 

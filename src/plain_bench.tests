@@ -57,6 +57,7 @@ type Row { count: Int, a: Int, b: Int }
 
 type Scan {
   points: List<(Int, Int)>,
+  setup: Text,
   state: Text = "running",
   counts: List<Int> = [],  // all that it started
   rows: List<Row> = [],
@@ -223,6 +224,10 @@ fn PlainBench.is_too_bright(self, side: Side) -> Bool {
   F64(@source) / 2.0 + F64(@arms[Int(side)].light) > 1e6
 }
 
+fn PlainBench.delays_and_window(self) -> Text {
+  "delay_a={@arms[0].delay}.0 delay_b={@arms[1].delay}.0 window={@window}.0"
+}
+
 fn PlainBench.light_and_seed(self) -> Text {
   "source={@source} light_a={@arms[0].light} light_b={@arms[1].light} seed={@seed} place={@place}"
 }
@@ -230,7 +235,7 @@ fn PlainBench.light_and_seed(self) -> Text {
 fn PlainBench.start_count(edit self) -> Text {
   if @is_counting { return "err busy count {@counts.size} is still running" }
   settings = "seconds=0.005 angle_a={@arms[0].angle}.00 angle_b={@arms[1].angle}.00"
-    + " delay_a={@arms[0].delay}.0 delay_b={@arms[1].delay}.0 window={@window}.0"
+    + " {@delays_and_window()}"
   @counts.push(Count { settings, light_and_seed: @light_and_seed() })
   @place += 1
   @is_counting = true
@@ -257,7 +262,8 @@ fn PlainBench.result_without_totals(self, number: Int) -> Text {
 fn PlainBench.start_scan(edit self, take points: List<(Int, Int)>) -> Text {
   if @is_counting { return "err busy count {@counts.size} is still running" }
   reply = "ok scan={@scans.size + 1} points={points.size}"
-  @scans.push(Scan { points })
+  setup = "seconds=0.005 {@delays_and_window()} {@light_and_seed()}"
+  @scans.push(Scan { points, setup })
   @begin_point()
   reply
 }
@@ -276,7 +282,7 @@ fn PlainBench.table_without_totals(self, number: Int) -> Text {
     + " tripped={yes_or_no(scan.tripped)} light_changed={yes_or_no(scan.light_changed)}"
     + " points={scan.points.size} counts={scan.rows.map(row => "{row.count}").join(",")}"
     + " angle_a={scan.rows.map(row => "{row.a}.00").join(",")}"
-    + " angle_b={scan.rows.map(row => "{row.b}.00").join(",")}"
+    + " angle_b={scan.rows.map(row => "{row.b}.00").join(",")} {scan.setup}"
 }
 
 pub fn PlainBench.status(self, name: Str) -> Text {

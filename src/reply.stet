@@ -106,6 +106,7 @@ fn light_and_seed(light: Light, settings: Settings) -> Text {
 
 pub fn scan_table(scan: Scan, rows: [Totals]) -> Text {
   claim starts_with_state(result, scan)
+  claim ends_with_setup(result, scan)
 
   var line = "ok scan={scan.number} state={scan.state} valid={yes_or_no(scan.is_valid())}"
   line += " tripped={yes_or_no(scan.saw_trip)} light_changed={yes_or_no(scan.saw_light_change)}"
@@ -116,6 +117,9 @@ pub fn scan_table(scan: Scan, rows: [Totals]) -> Text {
   line += column("singles_a", rows, row => "{row.singles.a}")
   line += column("singles_b", rows, row => "{row.singles.b}")
   line += column("pairs", rows, row => "{row.pairs}")
+  line += " seconds={scan.plan.length}"
+  line += delays_and_window(scan.settings)
+  line += light_and_seed(scan.light, scan.settings)
   line
 }
 
@@ -129,6 +133,16 @@ spec fn starts_with_state(line: Str, scan: Scan) -> Bool {
   }
 
   line.starts_with("ok scan={scan.number} state={scan.state} {marks} ")
+}
+
+spec fn ends_with_setup(line: Str, scan: Scan) -> Bool {
+  Settings { seed, counts_since_seed, window, delays } = scan.settings
+  Light { source, stray } = scan.light
+  line.ends_with(
+    " seconds={scan.plan.length} delay_a={delays.a} delay_b={delays.b} window={window}"
+      + " source={source} light_a={stray.a} light_b={stray.b}"
+      + " seed={seed} place={counts_since_seed + 1}"
+  )
 }
 
 fn column(name: Str, rows: [Totals], cell: fn(Totals) -> Text) -> Text {

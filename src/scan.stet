@@ -13,7 +13,8 @@ pub type Scan {
   pub readonly number: Size,
   pub readonly plan: Frozen<Plan>,
   pub readonly state: State = :running,
-  pub readonly light: Light,  // as it was when the scan was accepted
+  pub readonly settings: Settings,  // as they were when the scan was accepted
+  pub readonly light: Light,        // as it was then too
   pub readonly saw_trip: Bool = false,
   pub readonly saw_light_change: Bool = false,
 
@@ -26,13 +27,15 @@ pub type Scan {
 
   // When its latest move ends, which may be after a stop.
   pub readonly moves_end: MonotonicTime,
-
-  // The bench's settings when the scan was accepted, which only the claims use.
-  pub readonly settings: ProofOnly<Settings>,
 }
   // It's done exactly when no point is missing.
   claim @first_count >= 1 and @finished <= @started <= min(@finished + 1, @plan.points.size)
   claim (@state == :done) == (@finished == @plan.points.size)
+
+  // It keeps what it was accepted with.
+  claim every method {
+    @plan == old @plan and @settings == old @settings and @light == old @light
+  }
 
   // Once it has ended, it never changes.
   claim every method {
@@ -129,10 +132,10 @@ pub fn Scan.start(number: Size, plan: Plan, edit bench: Bench, now: MonotonicTim
   var scan = Scan {
     number,
     plan: Frozen.of(plan),
+    settings: bench.settings,
     light: bench.optics.light(),
     first_count: bench.latest_number() + 1,
     moves_end: now,
-    settings: proof_only(bench.settings),
   }
 
   scan.observe(bench.optics)

@@ -120,10 +120,14 @@ pub fn Station.adjust(edit self, adjustment: Adjustment) fails ScanError | Still
   // Whatever anyone set before a reset, none of it is left once the polarizers have stopped.
   claim if succeeds and adjustment == :reset { is_set_as_new(@bench, @now) }
 
-  // A running scan goes on, is marked exactly when there's cause, and keeps its marks.
+  // A running scan goes on as it was accepted, is marked exactly when there's cause, and keeps its
+  // marks.
   claim if succeeds and old @latest_scan is some(was) and was.is_running() {
     @latest_scan is some(scan)
       and scan.is_running()
+      and scan.plan == was.plan
+      and scan.settings == was.settings
+      and scan.light == was.light
       and scan.saw_trip == (was.saw_trip or is_any_tripped(@bench.optics))
       and scan.saw_light_change
         == (was.saw_light_change or sets_another_rate(adjustment, old @bench.optics))

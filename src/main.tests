@@ -2,7 +2,7 @@
 // race can be repeated.
 import tasks
 import server/scenarios { checkpoint, close, send_sigterm, wait, write_bytes, write_bytes_until }
-import ./plain_bench { PlainBench, Request }
+import ./plain_bench { Angles, PlainBench, Request }
 
 fn with_server(scenario: fn()) {
   scenarios.run(main, settings: ["--listen", "127.0.0.1:8090"], scenario)
@@ -1108,6 +1108,51 @@ test "the server agrees with a plain version" (turns: Turns) with scenarios {
 
       text = replies.bytes().utf8_lossy()
       expect text.lines().map(reply => without_totals(reply)) == expected
+    }
+  })
+}
+
+// Takes a result's count, or each of a table's, again at a new bench from just what the reply
+// shows.
+fn expect_repeatable(reply: Str, new_bench: Str) {
+  tell("eve", ["bench {new_bench}"])
+  for name in ["source", "light_a", "light_b", "delay_a", "delay_b", "window", "seed"] {
+    tell("eve", ["{name.replace("_", " ")} {field(reply, name)}"])
+  }
+
+  for _ in 1..number_in(reply, "place") { tell("eve", ["count 60", "stop"]) }
+  for row in 0..field(reply, "pairs").split(',').count() {
+    for side in ["a", "b"] {
+      tell("eve", ["rotate {side} {cell(reply, "angle_{side}", row)}"])
+    }
+
+    tell("eve", ["wait"])
+    again = measure("eve", field(reply, "seconds"))
+    for name in ["singles_a", "singles_b", "pairs"] {
+      expect field(again, name) == cell(reply, name, row)
+    }
+  }
+}
+
+fn cell(reply: Str, column: Str, row: Int) -> Text {
+  field(reply, column).split(',').get(row) else panic("{column} has no row {row} in: {reply}")
+}
+
+test "a valid result or table shows all that its numbers depend on" (
+  before: Requests,
+  during: Requests,
+  angles: Angles,
+) with scenarios {
+  with_server(() => {
+    var bench = PlainBench()
+    requests = before + [:count] + during + [:wait, :scan([0], angles)] + during + [:wait]
+    for request in requests { _ = ask("ada", bench.run(request).0) }
+    status = ask("ada", "status")
+    for (verb, kind) in [("result", "count"), ("table", "scan")] {
+      for number in 1..=number_in(status, kind) {
+        reply = ask("ada", "{verb} {number}")
+        if reply.contains(" valid=yes ") { expect_repeatable(reply, "{kind}-{number}") }
+      }
     }
   })
 }

@@ -20,8 +20,8 @@ def ask(stream, command):
     return stream.readline()
 
 
-def run_bell(bench, scan, commands):
-    """Relays the example's lines, so that the other's commands come just before its nth scan."""
+def run_bell(bench, commands, when, scan):
+    """Relays the example's lines, so that the other's commands come before or during its nth scan."""
     with socket.create_server(("127.0.0.1", 0)) as relay:
         relay.settimeout(120)
         arguments = [sys.executable, BELL, str(relay.getsockname()[1]), bench]
@@ -33,28 +33,50 @@ def run_bell(bench, scan, commands):
         scans = 0
         for line in client.makefile():
             scans += line.startswith("scan ")
-            if line.startswith("scan ") and scans == scan:
+            is_due = line.startswith("scan ") and scans == scan
+            if is_due and when == "before":
                 for command in commands:
                     assert ask(other, command).startswith("ok"), command
-            client.sendall(ask(own, line.strip()).encode())
+            reply = ask(own, line.strip())
+            if is_due and when == "during":
+                for command in commands:
+                    ask(other, command)  # The scan refuses some of them.
+            client.sendall(reply.encode())
 
     printed, error = bell.communicate()
     return bell.returncode, printed.splitlines(), error
 
 
-def check(bench, scan, commands, setting):
-    """The example has to name the setting, and give no answer from that scan."""
-    code, printed, error = run_bell(bench, scan, commands)
-    if code != 1 or printed != ANSWERS[: scan - 1] or f"{setting}=" not in error:
-        return f"{commands} before scan {scan}: exit code {code}, {printed}, {error!r}"
+def check(bench, commands, settings, when, scan):
+    """Returns what went wrong, if anything did."""
+    code, printed, error = run_bell(bench, commands, when, scan)
+    is_right = code == 0 and printed == ANSWERS
+    has_stopped = code == 1 and printed == ANSWERS[: scan - 1] and error and "Traceback" not in error
+    setting = settings[scan - 1] if when == "before" else None
+    if not (has_stopped and f"{setting}=" in error if setting else is_right or has_stopped):
+        return f"{commands} {when} scan {scan}: exit code {code}, {printed}, {error!r}"
 
 
-CASES = [
-    (2, ["delay b 5"], "delay_b"),
-    (2, ["reset"], "source"),
-    (2, ["light a 900000"], "light_a"),
-    (2, ["seed 42"], "place"),
+# Each command that changes a bench, and the setting that the example has to name if that comes
+# just before its first scan, or its second.
+MEDDLING = [
+    (["source 100001"], ["source", "source"]),
+    (["light a 900000"], ["light_a", "light_a"]),
+    (["light b 2000000"], ["light_b", "light_b"]),
+    (["delay a 1"], ["delay_a", "delay_a"]),
+    (["delay b 5"], ["delay_b", "delay_b"]),
+    (["window 7"], ["window", "window"]),
+    (["seed 7"], ["seed", "seed"]),
+    (["seed 42"], [None, "place"]),
+    (["reset"], ["source", "source"]),
+    (["count 60", "stop"], ["place", "place"]),
+    (["scan 0.001 0 0", "wait"], ["place", "place"]),
+    (["count 60"], [None, None]),
+    (["rotate a 90"], [None, None]),
+    (["light a 2000000", "light a 0"], [None, None]),
+    (["light a 2000000", "light a 0", "restart a"], [None, None]),
 ]
+CASES = [(*each, when, scan) for each in MEDDLING for when in ["before", "during"] for scan in [1, 2]]
 
 server = subprocess.Popen([os.environ["PROGRAM"], "--listen", f"127.0.0.1:{PORT}"], stdout=subprocess.PIPE)
 try:

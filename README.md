@@ -5,7 +5,7 @@ A TCP server that stands in for an optics table, so that students can write thei
     stet build
     tmp/main --listen 127.0.0.1:5025
 
-In another terminal, `python3 examples/bell.py 5025` finds the cable delay and runs a Bell test as a scan, in about half a minute. It takes a new bench, unless you name one after the port.
+In another terminal, `python3 examples/bell.py 5025` finds the cable delay and runs a Bell test as a scan, in about half a minute. It takes a new bench, unless you name one after the port. If a scan wasn't taken with what the example had set, it names the settings that differ and stops with an error.
 
 Nobody signs in, there are no quotas and nothing is saved, so keep the server on a network that you trust. One caller can use up its:
 - **benches,** by taking all 1000, which keeps new names out for 24 hours.
@@ -123,9 +123,10 @@ Checked at run time: the proofs about time rely on the clock never going back at
 
 Also only tested:
 - The physics, against textbook formulas and a Bell test.
-- That a seed repeats its counts, at any bench. The two sessions above are tested word for word.
+- That a seed repeats its counts, at any bench, and that two valid results or tables which show the same settings, angles, seed and place have the same numbers. The two sessions above are tested word for word.
 - A count's totals and pairs under generated moves and trips, against a plain version that shares the photon generator. Another test has a pair right on the boundary between two 10 ms slices.
 - The replies to generated commands, against a plain version of a bench.
+- That the Bell example prints S = 2.75 or stops with an error, when someone else changes its bench before or during a scan.
 - `wait`, the limits on lines and idle time, and clients that race or take turns.
 
 `slow/longest_count.py tmp/main` tries the longest and brightest count, whose result takes about 3 s to work out, and reads it again as the oldest of 100. `slow/longest_scan.py tmp/main` takes 12 minutes to do the longest and brightest scan, whose table takes about half a minute to work out while other callers are served.

@@ -1079,6 +1079,37 @@ test "a table shows that someone else reset the bench before its scan" with scen
   })
 }
 
+test "a wait ends once someone else has brought its polarizer to rest" with scenarios {
+  (own, others) =
+    each(("rotate a 360", "reset"), ("rotate a 360", "rotate a 0"), ("scan 1 360 0", "stop\nreset"))
+  with_server(() => { expect 1000 <= time_wait(own, others) <= 1500 })
+}
+
+test "a wait still lasts for its count, once its polarizer is at rest" with scenarios {
+  with_server(() => {
+    expect 3000 <= time_wait("rotate a 360\ncount 3", "rotate a 0") < 3100
+  })
+}
+
+test "a wait doesn't last longer when someone else lengthens its move" with scenarios {
+  with_server(() => {
+    tell("ada", ["rotate a 100", "wait"])
+    expect 1000 <= time_wait("rotate a 150", "reset") < 1100
+    expect field(ask("ada", "status"), "moving_a") == "yes"
+  })
+}
+
+// Ada sends her lines and a `wait`, and Max sends his 0.5 s later. Returns the milliseconds that
+// the `wait` took.
+fn time_wait(own: Str, others: Str) -> Int {
+  since = checkpoint()
+  _ = write_bytes("ada", "{own}\nwait\n", 1s)
+  wait(Duration.from_ms(since.at + 500 - checkpoint().at))
+  expect not write_bytes("max", "{others}\n", 1s).bytes().contains("err")
+  finish_waiting("ada")
+  checkpoint().at - since.at - 100
+}
+
 type Student = ada | max
 type Room = main | spare
 type Requests = List<Request> where it.size <= 12

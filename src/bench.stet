@@ -108,7 +108,7 @@ pub spec fn keeps_finished_counts(before: Bench, after: Bench, now: MonotonicTim
   }
 }
 
-spec fn is_any_moving(optics: Optics, now: MonotonicTime) -> Bool {
+pub spec fn is_any_moving(optics: Optics, now: MonotonicTime) -> Bool {
   any channel: Channel { optics.arms.at(channel).polarizer.is_moving(now) }
 }
 

@@ -95,7 +95,7 @@ pub fn Station.is_scanning(self) -> Bool { @latest_scan is some(scan) and scan.i
 // Returns 0 before the first scan.
 pub fn Station.latest_number(self) -> Size { @latest_scan?.number else 0 }
 
-spec fn Station.is_busy(self) -> Bool {
+pub spec fn Station.is_busy(self) -> Bool {
   @is_scanning() or (@bench.latest_count is some(count) and count.is_running(@now))
 }
 

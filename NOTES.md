@@ -27,6 +27,7 @@ The owner has settled these:
 13. My `reset` changes nothing at any other bench.
 14. Two valid results that show the same settings, angles, seed and place have the same totals and pairs. So do two valid tables.
 15. Whatever anyone else does at its bench, the Bell example prints S = 2.75 or stops with an error.
+16. Once its count and scan are over and the polarizers stay at rest, my `wait` replies within half a second.
 
 ## Other rules
 - A detection pairs with the earliest free one on the other channel that's within the window, even if a later one is nearer. So a wide window under bright light skews the histogram.
@@ -42,6 +43,7 @@ The owner has settled these:
 - During a move, the angle that's shown is rounded away from the target, so it only reads as the target once the polarizer has stopped.
 - Restarting a detector that's already on does nothing. A tripped detector gives no dark counts either.
 - `wait` doesn't wait for anything that another client starts after it. So after a `stop`, a pending `wait` lasts for the moves that were under way when it was sent, and for any that its scan had begun.
+- Once a pending `wait` is done with a polarizer, a new move of that polarizer doesn't hold it up. It may overlook a rest of under half a second.
 - A scan's step comes before a command in the same microsecond. So a scan at the angles where the polarizers are resting has started its first count by the time it replies, and a `stop` just as a count ends leaves that point finished.
 - A scan that's accepted while a polarizer is turning redirects it.
 - A range's FROM and TO are both angles from -360 to 360, even if no step reaches TO. A list has to fit in the line. A bad `scan` or `reset` gives `usage` even when the bench is busy.

@@ -47,7 +47,7 @@ Angles are in degrees, in steps of 0.01. Delays, windows and bins are in nanosec
 | `window NS` | Pairs detections that are at most this far apart, in either order. It's 0 to 500, and starts at 20. |
 | `seed NUMBER` | Restarts the random numbers. The same seed and settings give the same series of counts. It starts at 1. |
 | `count SECONDS` | Starts a count of 0.001 to 60 s, in real time, and returns its number at once. |
-| `wait` | Replies when the moves, the count and the whole scan that are under way have ended. |
+| `wait` | Replies when the moves, the count and the whole scan that are under way have ended. If someone else redirects a polarizer, it waits until that move was due to end, or at most half a second after the polarizer comes to rest, whichever is first. |
 | `result COUNT` | Gives a finished count's settings, each channel's total, its number of pairs, the source and stray light at its start, and its `seed` and `place`. |
 | `pairs COUNT` | Lists the times of its first 1000 pairs as `A:B`, in ns from the count's start. |
 | `histogram COUNT START WIDTH BINS` | Sorts its pairs by delay into up to 10001 bins. A bin includes its lower edge. Pairs outside the bins are totaled in `below` and `above`. |
@@ -112,6 +112,7 @@ The rules:
 - **Kept scans.** A bench keeps exactly those of its latest 10 scans that have lost no count. Nothing changes a scan that has ended, or its counts, while it's kept.
 - **Stopping.** After `stop`, no count or scan is running. It leaves the moves, the settings and the finished points alone, and uses up no number. If nothing was running, it changes nothing.
 - **Resetting.** After an accepted `reset`, the source, the stray light, the delays, the window, the seed and its place in its series are those of a new bench, whatever they were before. Each polarizer turns from where it is, and comes to rest at 0°. A reset neither trips nor restarts a detector.
+- **Waiting.** Each time that a pending `wait` looks at its bench, it goes on if its count or its scan is running, and it ends if nothing is turning, counting or scanning. It's only tested that it keeps track of the right count and scan, looks often enough, replies once it has ended, and lasts the right time for a polarizer that's turning.
 - **Trips.** A detector trips exactly when the source and its stray light are too much for it. Only its own `restart` turns it back on, and that's refused exactly while there's too much light.
 - **Dead time.** A detector misses a photon exactly when it arrives less than 50 ns after the last one that it detected. Jitter is added afterward.
 - **Settings.** The source, the stray light, the window, the delays and the seed stay as they were last set or reset. A count keeps the window, delays and seed that it started with. A polarizer only turns when it's told to, and nears its target at 50° a second, however often it's redirected.
@@ -127,6 +128,6 @@ Also only tested:
 - A count's totals and pairs under generated moves and trips, against a plain version that shares the photon generator. Another test has a pair right on the boundary between two 10 ms slices.
 - The replies to generated commands, against a plain version of a bench.
 - That the Bell example prints S = 2.75 or stops with an error, when someone else changes its bench before or during a scan.
-- `wait`, the limits on lines and idle time, and clients that race or take turns.
+- The limits on lines and idle time, and clients that race or take turns.
 
 `slow/longest_count.py tmp/main` tries the longest and brightest count, whose result takes about 3 s to work out, and reads it again as the oldest of 100. `slow/longest_scan.py tmp/main` takes 12 minutes to do the longest and brightest scan, whose table takes about half a minute to work out while other callers are served.

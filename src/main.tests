@@ -1099,6 +1099,18 @@ test "a wait doesn't last longer when someone else lengthens its move" with scen
   })
 }
 
+test "a wait is done with a polarizer that has rested, even if it's turned again" with scenarios {
+  with_server(() => {
+    since = checkpoint()
+    _ = write_bytes("ada", "rotate a 360\nrotate b 150\nwait\n", 1s)
+    tell("max", ["rotate a 0"])
+    wait(1s)
+    tell("max", ["rotate a 360"])
+    finish_waiting("ada")
+    expect 3000 <= checkpoint().at - since.at < 3200
+  })
+}
+
 // Ada sends her lines and a `wait`, and Max sends his 0.5 s later. Returns the milliseconds that
 // the `wait` took.
 fn time_wait(own: Str, others: Str) -> Int {

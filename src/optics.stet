@@ -53,6 +53,11 @@ pub fn Optics.light(self) -> Light {
   Light { source: @pair_rate, stray: Both { a: @arms.a.stray_light, b: @arms.b.stray_light } }
 }
 
+// Returns when each polarizer's latest move ends.
+pub fn Optics.arrivals(self) -> Both<MonotonicTime> {
+  Both { a: @arms.a.polarizer.arrives(), b: @arms.b.polarizer.arrives() }
+}
+
 // Half of the source's photons pass a polarizer at any angle, since each one alone is unpolarized.
 fn Arm.is_overloaded(self, pair_rate: Rate) -> Bool {
   pair_rate.ceil_div(2) + @stray_light > max_load

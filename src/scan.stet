@@ -3,6 +3,7 @@
 // Nothing ticks. Each step's time follows from the one before, so a scan takes the steps that have
 // fallen due when its bench is next used, each as of its own time.
 import ./bench { Bench, is_any_tripped, keeps_finished_counts }
+import ./channel { Both }
 import ./count { Count, Settings }
 import ./optics { Light, Optics }
 import ./plan { Plan }
@@ -25,8 +26,8 @@ pub type Scan {
   pub readonly started: Size = 0,
   pub readonly finished: Size = 0,
 
-  // When its latest move ends, which may be after a stop.
-  pub readonly moves_end: MonotonicTime,
+  // When its latest move of each polarizer is due to end, which may be after a stop.
+  pub readonly moves_end: Both<MonotonicTime>,
 }
   // It's done exactly when no point is missing.
   claim @first_count >= 1 and @finished <= @started <= min(@finished + 1, @plan.points.size)
@@ -135,7 +136,7 @@ pub fn Scan.start(number: Size, plan: Plan, edit bench: Bench, now: MonotonicTim
     settings: bench.settings,
     light: bench.optics.light(),
     first_count: bench.latest_number() + 1,
-    moves_end: now,
+    moves_end: Both { a: now, b: now },
   }
 
   scan.observe(bench.optics)
@@ -205,7 +206,7 @@ fn Scan.turn_to_next_point(edit self, edit bench: Bench, now: MonotonicTime) {
     panic("only a restart can be refused")
   }
 
-  @moves_end = bench.moves_end()
+  @moves_end = bench.optics.arrivals()
 }
 
 pub fn Scan.stop(edit self) {

@@ -148,9 +148,12 @@ fn work_out(edit connection: listener.Connection, count: Count) -> Measurement {
   cores.compute(() => measurement.measure(count)) else fail listener.EndReason.aborted
 }
 
-// Sleeps in short steps, because neither a shutdown nor a `stop` interrupts a sleep.
-fn sleep_through(wait: Wait, name: BenchName) fails listener.EndReason | LabFull {
-  while at_bench(name, station => wait.time_left(station)) is some(time_left) {
+// Sleeps in short steps, because neither a shutdown nor another caller's command interrupts a
+// sleep.
+fn sleep_through(whole: Wait, name: BenchName) fails listener.EndReason | LabFull {
+  var wait = whole
+  while at_bench(name, station => wait.remainder(station)) is some((rest, time_left)) {
+    wait = rest
     if listener.is_draining() { fail listener.EndReason.draining }
     if tasks.sleep(min(time_left, 250ms)) is not :woke { fail listener.EndReason.aborted }
   }

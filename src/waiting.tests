@@ -60,7 +60,7 @@ test "a wait is over just when its own work is, whatever others do meanwhile" (
     station.attempt(step)
   }
 
-  wait = Wait(station)
+  var wait = Wait(station)
   var watcher = Watcher {
     count: station.bench.latest_number(),
     scan: station.latest_number(),
@@ -71,8 +71,9 @@ test "a wait is over just when its own work is, whatever others do meanwhile" (
   ticks = others.flat_map(((pause, step)) => List<Step?>.filled(pause, none) + [some(step)])
   for step in ticks + List<Step?>.filled(40, none) {
     is_done = watcher.is_done(station)
-    expect (wait.time_left(station) is none) == is_done
-    if is_done { return }
+    remainder = wait.remainder(station)
+    expect (remainder is none) == is_done
+    wait = (remainder else return).0
     if step is some(command) {
       station.attempt(command)
     } else {

@@ -618,6 +618,36 @@ test "a connection is closed after 30 idle minutes" with scenarios {
   })
 }
 
+test "a pause in the middle of a line gets the same 30 minutes" with scenarios {
+  with_server(() => {
+    for student in ["ada", "max"] { _ = write_bytes(student, "rotate a ", 1s) }
+    wait(29m)
+    expect ask("ada", "45") == "ok"
+    wait(2m)
+    expect write_bytes("max", "", 1s).is_closed()
+    expect field(ask("ada", "status"), "angle_a") == "45.00"
+  })
+}
+
+test "a line that's never finished isn't run" with scenarios {
+  with_server(() => {
+    _ = write_bytes("ada", each("rotate a ", "rotate a 45"), 1s)
+    wait(31m)
+    expect write_bytes("ada", "", 1s).is_closed()
+    expect field(ask("max", "status"), "angle_a") == "0.00"
+  })
+}
+
+test "a shutdown ends within its 4 s, even if a client is in the middle of a line" with scenarios {
+  with_server(() => {
+    _ = write_bytes("ada", each("rotate a ", "seed 1\nrotate a "), 1s)
+    since = checkpoint()
+    send_sigterm()
+    expect since.exit_codes() == [0]
+    expect checkpoint().at - since.at < 4000
+  })
+}
+
 test "a shutdown doesn't wait for an idle client or a waiting one" with scenarios {
   with_server(() => {
     expect ask("ada", "rotate a 0") == "ok"

@@ -629,6 +629,24 @@ test "a pause in the middle of a line gets the same 30 minutes" with scenarios {
   })
 }
 
+test "wherever a client pauses, it's cut off just if that's for 30 minutes" with scenarios {
+  text = "seed 7\r\n\nwait\n"
+  cut = each(0..text.size)
+  (pause, is_closed) = each((30m - 5s, false), (30m + 5s, true))
+  with_server(() => {
+    // The time starts again with each key, so the first pause doesn't count toward the second.
+    var replies = write_bytes("ada", text[..cut / 2], 1s).bytes()
+    if cut > 0 { wait(20m, jumps: 2) }
+    replies += write_bytes("ada", text[cut / 2..cut], 1s).bytes()
+    wait(pause, jumps: 2)
+    if is_closed {
+      expect write_bytes("ada", "", 1s).is_closed()
+    } else {
+      expect replies + write_bytes("ada", text[cut..], 1s).bytes() == "ok\nok\n"
+    }
+  })
+}
+
 test "a line that's never finished isn't run" with scenarios {
   with_server(() => {
     _ = write_bytes("ada", each("rotate a ", "rotate a 45"), 1s)

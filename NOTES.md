@@ -50,4 +50,4 @@ The owner has settled these:
 - A stopped count is one of its scan's counts, so discarding it drops the scan. A scan that was stopped before its first count is only dropped by 10 newer scans. `table` gives `no_scan` for a negative number too.
 - A table shows the scan as it was when `table` was run, however long its numbers take to work out.
 - A bench outlives its connections, but not the server. There's room for 1000. When they're all taken, those unused for 24 hours are cleared away with their counts, apart from `main`.
-- A line has at most 256 bytes, and a blank one gets no reply. A last line without a newline isn't run. A connection is closed after 30 idle minutes, or sooner if the server is full.
+- A line has at most 256 bytes, and a blank one gets no reply. A last line without a newline isn't run. A connection is closed after 30 idle minutes, between lines or within one, or sooner if the server is full. A shutdown waits under 4 s for a line that's half sent.

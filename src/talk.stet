@@ -17,9 +17,8 @@ import ./waiting { Wait }
 const max_line_size = 256
 
 pub const options: listener.Options = listener.Options {
-  // A student at a prompt stops to think, but gives way if the server is full.
+  // A student at a prompt stops to think, even within a line, but gives way if the server is full.
   idle_timeout: 30m,
-  read_timeout: 60s,
   evict_when_full: :any_idle,
   shutdown_timeout: 4s,
   files_per_connection: 0,

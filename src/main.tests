@@ -209,6 +209,19 @@ test "a restart that races with a lamp never leaves the detector on" with scenar
 
 const no_count: Str = "err no_count that isn't one of this bench's latest 100 counts"
 
+test "a negative number isn't a kept count, and a bad argument still gets the usage"
+    with scenarios {
+  with_server(() => {
+    for line in ["result -1", "pairs -1", "histogram -1 0 1 1"] {
+      expect ask("ada", line) == no_count
+    }
+
+    for line in ["result 1.5", "histogram -1 0 0 1"] {
+      expect ask("ada", line).starts_with("err usage ")
+    }
+  })
+}
+
 test "a count takes its time, and its result outlasts the next count" with scenarios {
   with_server(() => {
     expect ask("ada", "result 1") == no_count

@@ -222,6 +222,26 @@ test "a negative number isn't a kept count, and a bad argument still gets the us
   })
 }
 
+test "a number that isn't a kept count gives no_count, unless no count could reach it" (drawn: Int)
+    with scenarios {
+  with_server(() => {
+    tell("ada", ["count 0.001", "wait", "count 0.001", "wait"])
+    for number in [drawn, Int.min_value(), 1 << 56, (1 << 56) + 1] {
+      start = if number > 1 << 56 {
+        "err usage "
+      } else if 1 <= number <= 2 {
+        "ok "
+      } else {
+        no_count
+      }
+
+      for line in ["result {number}", "pairs {number}", "histogram {number} 0 1 1"] {
+        expect ask("ada", line).starts_with(start)
+      }
+    }
+  })
+}
+
 test "a count takes its time, and its result outlasts the next count" with scenarios {
   with_server(() => {
     expect ask("ada", "result 1") == no_count

@@ -169,7 +169,7 @@ fn PlainBench.obey(edit self, request: Request) -> (Text, Text) {
       "wait"
     }
     :result(age) => {
-      number = max(@counts.size - age, 0)
+      number = @counts.size - age
       reply = @result_without_totals(number)
       "result {number}"
     }

@@ -1,7 +1,7 @@
 # Notes
 
 ## Open questions
-None.
+- **Should a count number over 2⁵⁶ give `no_count`?** For now it gives `usage`, since the ticket on `result -1` said that anything else that gave `usage` still does. `table` gives `no_scan` for any 64-bit number.
 
 The owner has settled these:
 - **The protocol is our own,** and needn't match the real table's.
@@ -38,7 +38,7 @@ The owner has settled these:
 - A `reset` sets the source and the stray light together, so it never trips a detector.
 - A result or a table shows the settings, the light, the seed and the place as they were when its `count` or `scan` was accepted, even if they changed in that same microsecond. A scan that's stopped before its first count shows a place, but doesn't use it up.
 - A bench runs one count at a time. Counts are independent, so add several to measure for over 60 s.
-- A bench keeps the counts with its 100 highest numbers, including one that's running. Any connection there can read a finished one, even while a later one runs. The running one gives `busy`, a stopped one gives `stopped`, and any other number gives `no_count`, even on a connection that has read it before. A refused `count` discards nothing.
+- A bench keeps the counts with its 100 highest numbers, including one that's running. Any connection there can read a finished one, even while a later one runs. The running one gives `busy`, a stopped one gives `stopped`, and any other whole number from -2⁶³ to 2⁵⁶ gives `no_count`, even on a connection that has read it before. A refused `count` discards nothing.
 - A polarizer doesn't take the short way around: 350° to 0° takes 7 s. A new `rotate` redirects it from where it is, and one to the angle that it's resting at isn't a move.
 - During a move, the angle that's shown is rounded away from the target, so it only reads as the target once the polarizer has stopped.
 - Restarting a detector that's already on does nothing. A tripped detector gives no dark counts either.

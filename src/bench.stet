@@ -329,18 +329,18 @@ pub fn Bench.stop_count(edit self, now: MonotonicTime) {
   if edit @latest_count is some(count) { count.stop(now) }
 }
 
-pub fn Bench.kept_count(self, number: Size) -> Count? {
+pub fn Bench.kept_count(self, number: Int) -> Count? {
   claim (result is not none) == is_among_latest_100(number, self)
   claim if result is some(count) { count.number == number }
 
   latest = try @latest_count
   if number == latest.number { return latest }
-  earlier = try @earlier_counts.get(@earlier_counts.size - (latest.number - number))
+  earlier = try @earlier_counts.get(@earlier_counts.size - (latest.number - try Size.of(number)))
   earlier.value
 }
 
 // The caller names the count, so that it never gets someone else's by mistake.
-pub fn Bench.finished_count(self, number: Size, now: MonotonicTime) -> Count fails CountError {
+pub fn Bench.finished_count(self, number: Int, now: MonotonicTime) -> Count fails CountError {
   claim succeeds
     == (@kept_count(number) is some(count) and now >= count.ends() and not count.is_stopped)
   claim if succeeds {
@@ -355,8 +355,8 @@ pub fn Bench.finished_count(self, number: Size, now: MonotonicTime) -> Count fai
   }
 
   count = @kept_count(number) else fail CountError.no_such_count
-  if count.is_running(now) { fail CountError.running(number) }
-  if count.is_stopped { fail CountError.stopped(number) }
+  if count.is_running(now) { fail CountError.running(count.number) }
+  if count.is_stopped { fail CountError.stopped(count.number) }
   count
 }
 

@@ -10,15 +10,18 @@ import ./plan { Plan, read_angles }
 import ./polarizer { Angle, Degrees }
 import ./state { BenchName }
 
+// The bench says whether it has such a count, so even a negative number is read.
+type CountNumber = Int where it <= Size.largest()
+
 pub type Command =
   | status
   | bench(BenchName)
   | adjust(Adjustment)
   | count(Length)
   | wait
-  | result(number: Size)
-  | pairs(number: Size)
-  | histogram(number: Size, axis: Axis)
+  | result(number: CountNumber)
+  | pairs(number: CountNumber)
+  | histogram(number: CountNumber, axis: Axis)
   | scan(Plan)
   | table(number: Int)
   | stop
@@ -60,8 +63,8 @@ fn parse_arguments(verb: Verb, arguments: [Str]) -> Command? {
     (:bench, [name]) => :bench(try BenchName.of(name))
     (:count, [length]) => :count(try Length.of(try Seconds.read(length)))
     (:wait, []) => :wait
-    (:result, [number]) => :result(try Size.of(try number.to_int()))
-    (:pairs, [number]) => :pairs(try Size.of(try number.to_int()))
+    (:result, [number]) => :result(try CountNumber.of(try number.to_int()))
+    (:pairs, [number]) => :pairs(try CountNumber.of(try number.to_int()))
     (:histogram, [number, start, width, bin_count]) => {
       axis = Axis {
         start: try Start.of(try Nanoseconds.read(start)),
@@ -69,7 +72,7 @@ fn parse_arguments(verb: Verb, arguments: [Str]) -> Command? {
         bin_count: try BinCount.of(try bin_count.to_int()),
       }
 
-      :histogram(try Size.of(try number.to_int()), axis)
+      :histogram(try CountNumber.of(try number.to_int()), axis)
     }
     (:scan, [length, a, b]) => {
       angles = Both { a: try read_angles(a), b: try read_angles(b) }

@@ -119,7 +119,7 @@ fn Session.run(edit self, edit connection: listener.Connection, request: Command
 // A long, bright count takes seconds to work out, so that's done on another core, and a connection
 // keeps the last one that it asked about. Whole counts are compared, since each bench has its own
 // numbering.
-fn Session.measure(edit self, edit connection: listener.Connection, number: Size) -> Measurement {
+fn Session.measure(edit self, edit connection: listener.Connection, number: Int) -> Measurement {
   count = at_bench(@bench_name, station => station.bench.finished_count(number, station.now))
   if @last_measured is some(known) and known.count == count { return known }
 

@@ -3,40 +3,11 @@
 import tasks
 import server/scenarios { checkpoint, close, send_sigterm, wait, write_bytes, write_bytes_until }
 import ./plain_bench { Angles, PlainBench, Request }
-
-fn with_server(scenario: fn()) {
-  scenarios.run(main, settings: ["--listen", "127.0.0.1:8090"], scenario)
+import ./scenes/helpers {
+  ask, bins_in, cell, correlation, expect_repeatable, field, finish_waiting, measure,
+  measure_in_turn, no_count, no_scan, number_in, numbers_of, pairs_in, seed_1_result,
+  seed_42_result, taken_with, tell, time_wait, with_server, without_totals,
 }
-
-// Sends a command on the named connection, and returns its reply about 100 ms after that arrives.
-fn ask(connection: Str, line: Str) -> Text {
-  reply = write_bytes_until(connection, "{line}\n", 90s, so_far => so_far.bytes().ends_with("\n"))
-  reply.bytes().utf8_lossy().trim_suffix("\n")
-}
-
-// Returns the value of a reply's NAME=VALUE field.
-fn field(reply: Str, name: Str) -> Text {
-  word = reply.words().first_where(word => word.starts_with("{name}="))
-    else panic("no {name} in: {reply}")
-  word.trim_prefix("{name}=")
-}
-
-fn number_in(reply: Str, name: Str) -> Int {
-  field(reply, name).to_int() else panic("{name} isn't a number in: {reply}")
-}
-
-// Takes a count from start to finish, and returns its result.
-fn measure(connection: Str, seconds: Str) -> Text {
-  number = field(ask(connection, "count {seconds}"), "count")
-  expect ask(connection, "wait") == "ok"
-  ask(connection, "result {number}")
-}
-
-// The result of `seed 42` and `count 1` at a new bench.
-const seed_42_result: Str =
-  "ok count=1 valid=yes moved=no tripped=no light_changed=no seconds=1.000"
-    + " angle_a=0.00 angle_b=0.00 delay_a=0.0 delay_b=0.0 window=20.0 singles_a=6255 singles_b=5911"
-    + " pairs=3201 source=20000 light_a=0 light_b=0 seed=42 place=1"
 
 test "the session in README.md runs as shown" with scenarios {
   with_server(() => {
@@ -207,8 +178,6 @@ test "a restart that races with a lamp never leaves the detector on" with scenar
   })
 }
 
-const no_count: Str = "err no_count that isn't one of this bench's latest 100 counts"
-
 test "a negative number isn't a kept count, and a bad argument still gets the usage"
     with scenarios {
   with_server(() => {
@@ -317,17 +286,6 @@ test "a bench keeps 100 counts with the running one, and a refused count discard
   })
 }
 
-// Takes a count as soon as the bench is free, and returns its result.
-fn measure_in_turn(connection: Str, seconds: Str) -> Text {
-  loop {
-    reply = ask(connection, "count {seconds}")
-    expect ask(connection, "wait") == "ok"
-    if not reply.starts_with("err busy") {
-      return ask(connection, "result {field(reply, "count")}")
-    }
-  }
-}
-
 test "scripts that take turns at a bench each get all of their own results" with scenarios {
   with_server(() => {
     lengths = ["0.011", "0.012"]
@@ -379,12 +337,6 @@ test "a stopped count keeps its number and its place in the series, and can't be
   })
 }
 
-// Listens for the reply to a `wait` that was sent earlier, and returns about 100 ms after it comes.
-fn finish_waiting(connection: Str) {
-  reply = write_bytes_until(connection, "", 1h, so_far => so_far.bytes().ends_with("\n"))
-  expect reply.bytes() == "ok\n"
-}
-
 test "after a stop, a wait lasts for its moves, and not for the next count" with scenarios {
   (angle, ms) = each((0, 1000), (150, 3000))
   with_server(() => {
@@ -396,11 +348,6 @@ test "after a stop, a wait lasts for its moves, and not for the next count" with
     finish_waiting("ada")
     expect ms <= checkpoint().at - since.at < ms + 500
   })
-}
-
-// Returns the part of a result that comes after the count's number.
-fn numbers_of(result: Str) -> Text {
-  result.cut_text("valid=").1 else panic("not a result: {result}")
 }
 
 test "a seed repeats its series of counts, whenever they are taken" with scenarios {
@@ -437,10 +384,6 @@ test "a seed gives the same pairs at any bench, whatever was done there before" 
   })
 }
 
-fn bins_in(reply: Str) -> List<Int> {
-  field(reply, "bins").split(',').map(bin => bin.to_int() else panic("a bad bin in: {reply}"))
-}
-
 test "a histogram shows the cable's delay, and its bins total the pairs included" with scenarios {
   with_server(() => {
     expect ask("ada", "light a 100000") == "ok"
@@ -457,15 +400,6 @@ test "a histogram shows the cable's delay, and its bins total the pairs included
     expect number_in(part, "included") == bins_in(part).sum()
     expect number_in(part, "below") == bins_in(whole)[..27].sum()
     expect number_in(part, "above") == bins_in(whole)[29..].sum()
-  })
-}
-
-// Returns the times of each pair in a reply to `pairs`, in tenths of a nanosecond.
-fn pairs_in(reply: Str) -> List<(Int, Int)> {
-  field(reply, "times").split(',').map(pair => {
-    [a, b] = pair.replace(".", "").split(':').filter_map(time => time.to_int())
-      else panic("a bad pair: {pair}")
-    (a, b)
   })
 }
 
@@ -501,23 +435,6 @@ test "a list of pairs stops at a thousand, and may be empty" with scenarios {
     expect ask("ada", "pairs 2")
       == "ok count=2 valid=yes moved=no tripped=no light_changed=no pairs=0 listed=0 times="
   })
-}
-
-// Measures how well the polarizations agree at these angles, from -1 to 1.
-fn correlation(a: F64, b: F64) -> F64 {
-  var agreement = 0, total = 0
-  for (turn_a, turn_b, sign) in [(0.0, 0.0, 1), (0.0, 90.0, -1), (90.0, 90.0, 1), (90.0, 0.0, -1)] {
-    expect ask("ada", "rotate a {a + turn_a}") == "ok"
-    expect ask("ada", "rotate b {b + turn_b}") == "ok"
-    expect ask("ada", "wait") == "ok"
-    result = measure("ada", "2")
-    expect field(result, "valid") == "yes"
-    pairs = number_in(result, "pairs")
-    agreement += sign * pairs
-    total += pairs
-  }
-
-  F64(agreement) / F64(total)
 }
 
 test "a Bell test beats the classical limit of 2" with scenarios {
@@ -708,17 +625,6 @@ test "a shutdown doesn't wait for an idle client or a waiting one" with scenario
     expect since.exit_codes() == [0]
     expect checkpoint().at - since.at < 1000
   })
-}
-
-// Sends commands that all have to be accepted.
-fn tell(connection: Str, lines: [Str]) {
-  for line in lines { expect ask(connection, line).starts_with("ok") }
-}
-
-// The end of a table, for a scan with a new bench's delays, window and stray light.
-fn taken_with(seconds: Str, source: Int = 20_000, seed: Int = 42, place: Int = 1) -> Text {
-  " seconds={seconds} delay_a=0.0 delay_b=0.0 window=20.0 source={source} light_a=0 light_b=0"
-    + " seed={seed} place={place}"
 }
 
 test "a scan's points are ordinary counts, which give the numbers that they do by hand"
@@ -917,8 +823,6 @@ test "a scan that's stopped during a count keeps its finished points" with scena
   })
 }
 
-const no_scan: Str = "err no_scan that isn't one of the scans that this bench keeps"
-
 test "a bench keeps its latest 10 scans, while it has all of their counts" with scenarios {
   with_server(() => {
     tell("ada", ["seed 42"])
@@ -989,12 +893,6 @@ test "a reset turns the polarizers back from where they are, and a wait lasts fo
     expect field(ask("ada", "status"), "angle_b") == "0.00"
   })
 }
-
-// The result of `count 0.2` at a new bench, after the count's number.
-const seed_1_result: Str =
-  "valid=yes moved=no tripped=no light_changed=no seconds=0.200 angle_a=0.00 angle_b=0.00"
-    + " delay_a=0.0 delay_b=0.0 window=20.0 singles_a=1284 singles_b=1216 pairs=684"
-    + " source=20000 light_a=0 light_b=0 seed=1 place=1"
 
 test "a reset starts seed 1's series again, and keeps the counts and their numbering"
     with scenarios {
@@ -1192,26 +1090,10 @@ test "a wait is done with a polarizer that has rested, even if it's turned again
   })
 }
 
-// Ada sends her lines and a `wait`, and Max sends his 0.5 s later. Returns the milliseconds that
-// the `wait` took.
-fn time_wait(own: Str, others: Str) -> Int {
-  since = checkpoint()
-  _ = write_bytes("ada", "{own}\nwait\n", 1s)
-  wait(Duration.from_ms(since.at + 500 - checkpoint().at))
-  expect not write_bytes("max", "{others}\n", 1s).bytes().contains("err")
-  finish_waiting("ada")
-  checkpoint().at - since.at - 100
-}
-
 type Student = ada | max
 type Room = main | spare
 type Requests = List<Request> where it.size <= 12
 type Turns = List<(Student, Room, Requests)> where it.size <= 6
-
-fn without_totals(reply: Str) -> Text {
-  totals = ["singles_a", "singles_b", "pairs"]
-  reply.split(' ').filter(word => not totals.has(word.cut('=').0)).join(" ")
-}
 
 test "the server agrees with a plain version" (turns: Turns) with scenarios {
   with_server(() => {
@@ -1234,32 +1116,6 @@ test "the server agrees with a plain version" (turns: Turns) with scenarios {
       expect text.lines().map(reply => without_totals(reply)) == expected
     }
   })
-}
-
-// Takes a result's count, or each of a table's, again at a new bench from just what the reply
-// shows.
-fn expect_repeatable(reply: Str, new_bench: Str) {
-  tell("eve", ["bench {new_bench}"])
-  for name in ["source", "light_a", "light_b", "delay_a", "delay_b", "window", "seed"] {
-    tell("eve", ["{name.replace("_", " ")} {field(reply, name)}"])
-  }
-
-  for _ in 1..number_in(reply, "place") { tell("eve", ["count 60", "stop"]) }
-  for row in 0..field(reply, "pairs").split(',').count() {
-    for side in ["a", "b"] {
-      tell("eve", ["rotate {side} {cell(reply, "angle_{side}", row)}"])
-    }
-
-    tell("eve", ["wait"])
-    again = measure("eve", field(reply, "seconds"))
-    for name in ["singles_a", "singles_b", "pairs"] {
-      expect field(again, name) == cell(reply, name, row)
-    }
-  }
-}
-
-fn cell(reply: Str, column: Str, row: Int) -> Text {
-  field(reply, column).split(',').get(row) else panic("{column} has no row {row} in: {reply}")
 }
 
 test "a valid result or table shows all that its numbers depend on" (

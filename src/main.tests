@@ -15,7 +15,7 @@ test "the session in README.md runs as shown" with scenarios {
     expect ask("ada", "seed 42") == "ok"
     expect ask("ada", "count 1") == "ok count=1"
     expect ask("ada", "wait") == "ok"
-    expect ask("ada", "result 1") == seed_42_result
+    expect ask("ada", "result 1") == seed_42_result(count: 1)
     expect ask("ada", "histogram 1 5 0.5 9")
       == "ok count=1 valid=yes moved=no tripped=no light_changed=no start=5.0 width=0.5"
         + " included=3199 below=2 above=0 bins=0,5,141,666,1141,921,297,28,0"
@@ -27,15 +27,12 @@ test "the session in README.md runs as shown" with scenarios {
 
 test "a result gives each channel its own angle, delay and total" with scenarios {
   with_server(() => {
-    lines = ["rotate a 12.5", "rotate b -30", "delay a 1.5", "delay b -4", "window 8", "wait"]
-    for line in lines { expect ask("ada", line) == "ok" }
+    tell("ada", ["rotate a 12.5", "rotate b -30", "delay a 1.5", "delay b -4", "window 8", "wait"])
     expect ask("ada", "light a 2000000") == "ok"
     expect ask("ada", "count 1") == "ok count=1"
 
     // The result has the settings that the count started with, and not these.
-    for line in ["rotate a 0", "delay a 0", "delay b 0", "window 1", "wait"] {
-      expect ask("ada", line) == "ok"
-    }
+    tell("ada", ["rotate a 0", "delay a 0", "delay b 0", "window 1", "wait"])
 
     result = ask("ada", "result 1")
     singles_b = number_in(result, "singles_b")
@@ -58,7 +55,7 @@ test "every reply about a count says what disturbed it" with scenarios {
   )
   with_server(() => {
     expect ask("ada", "count 1") == "ok count=1"
-    for line in lines { expect ask("max", line) == "ok" }
+    tell("max", lines)
     expect ask("ada", "wait") == "ok"
     for line in ["result 1", "pairs 1", "histogram 1 0 1 1"] {
       expect ask("ada", line).starts_with("ok count=1 {marks} ")
@@ -70,12 +67,12 @@ test "the same rate, a refused rate and a change after the end don't mark a coun
   with_server(() => {
     expect ask("ada", "seed 42") == "ok"
     expect ask("ada", "count 1") == "ok count=1"
-    for line in ["source 20000", "light a 0"] { expect ask("ada", line) == "ok" }
+    tell("ada", ["source 20000", "light a 0"])
     expect ask("ada", "source -1").starts_with("err usage")
-    for line in ["window 5", "restart a"] { expect ask("ada", line) == "ok" }
+    tell("ada", ["window 5", "restart a"])
     expect field(ask("ada", "status"), "counting") == "yes"
-    for line in ["wait", "source 0"] { expect ask("ada", line) == "ok" }
-    expect ask("ada", "result 1") == seed_42_result
+    tell("ada", ["wait", "source 0"])
+    expect ask("ada", "result 1") == seed_42_result(count: 1)
   })
 }
 
@@ -100,7 +97,7 @@ test "a change of light that's undone at once marks that count, and not the next
 test "a result has the light from before a change that tripped a detector" with scenarios {
   with_server(() => {
     expect ask("ada", "count 1") == "ok count=1"
-    for line in ["light a 2000000", "wait"] { expect ask("ada", line) == "ok" }
+    tell("ada", ["light a 2000000", "wait"])
     first = ask("ada", "result 1")
     expect first.starts_with("ok count=1 valid=no moved=no tripped=yes light_changed=yes ")
     expect field(first, "light_a") == "0"
@@ -139,9 +136,7 @@ test "a tripped detector can't be restarted while the light remains" with scenar
 
 test "no other command turns down the light that keeps a detector off" with scenarios {
   with_server(() => {
-    for line in ["source 1500000", "light a 300000", "light b 200000"] {
-      expect ask("ada", line) == "ok"
-    }
+    tell("ada", ["source 1500000", "light a 300000", "light b 200000"])
 
     others = [
       "seed 7",
@@ -156,7 +151,7 @@ test "no other command turns down the light that keeps a detector off" with scen
       "bench main",
     ]
     for line in others {
-      expect ask("max", line).starts_with("ok")
+      tell("max", [line])
       expect ask("ada", "restart a").starts_with("err too_bright")
       status = ask("ada", "status")
       expect field(status, "source") == "1500000" and field(status, "tripped_a") == "yes"
@@ -164,7 +159,7 @@ test "no other command turns down the light that keeps a detector off" with scen
     }
 
     // A restart that succeeds leaves the light alone too, so the same source trips it again.
-    for line in ["source 0", "restart a", "source 1500000"] { expect ask("ada", line) == "ok" }
+    tell("ada", ["source 0", "restart a", "source 1500000"])
     status = ask("ada", "status")
     expect field(status, "light_a") == "300000" and field(status, "tripped_a") == "yes"
   })
@@ -231,16 +226,14 @@ test "a count takes its time, and its result outlasts the next count" with scena
 
 test "a finished count reads the same to everyone while a later one is disturbed" with scenarios {
   with_server(() => {
-    for line in ["seed 42", "count 1", "wait"] { expect ask("ada", line).starts_with("ok") }
+    tell("ada", ["seed 42", "count 1", "wait"])
     lines = ["pairs 1", "histogram 1 5 0.5 9"]
     replies = lines.map(line => ask("ada", line))
-    for line in ["count 5", "rotate a 45", "light b 2000000"] {
-      expect ask("max", line).starts_with("ok")
-    }
+    tell("max", ["count 5", "rotate a 45", "light b 2000000"])
 
     // Only Ada's connection has worked this count out before.
     for student in ["ada", "max"] {
-      expect ask(student, "result 1") == seed_42_result
+      expect ask(student, "result 1") == seed_42_result(count: 1)
       expect lines.map(line => ask(student, line)) == replies
       for line in ["result 2", "pairs 2", "histogram 2 5 0.5 9"] {
         expect ask(student, line) == "err busy count 2 is still running"
@@ -255,9 +248,7 @@ test "a finished count reads the same to everyone while a later one is disturbed
 
 test "each kept count has its own numbers" with scenarios {
   with_server(() => {
-    for line in ["seed 42", "count 1", "wait", "count 1", "wait"] {
-      expect ask("ada", line).starts_with("ok")
-    }
+    tell("ada", ["seed 42", "count 1", "wait", "count 1", "wait"])
 
     expect ask("ada", "result 2").contains(" singles_a=6498 singles_b=6006 pairs=3344 ")
     expect ask("ada", "histogram 1 5 0.5 9")
@@ -321,8 +312,8 @@ test "a wait lasts for the slower polarizer, and not for what starts after it" w
 test "a stopped count keeps its number and its place in the series, and can't be read"
     with scenarios {
   with_server(() => {
-    for line in ["stop", "seed 42", "count 60"] { expect ask("ada", line).starts_with("ok") }
-    for _ in 0..2 { expect ask("max", "stop") == "ok" }
+    tell("ada", ["stop", "seed 42", "count 60"])
+    tell("max", ["stop", "stop"])
     expect ask("ada", "status").contains(" count=1 counting=no ")
     second = measure("ada", "1")
     expect second.starts_with("ok count=2 valid=yes ")
@@ -370,14 +361,10 @@ test "a seed repeats its series of counts, whenever they are taken" with scenari
 
 test "a seed gives the same pairs at any bench, whatever was done there before" with scenarios {
   with_server(() => {
-    for line in ["bench used", "light a 5000000", "rotate b 70", "source 7", "count 1", "wait"] {
-      expect ask("max", line).starts_with("ok")
-    }
+    tell("max", ["bench used", "light a 5000000", "rotate b 70", "source 7", "count 1", "wait"])
 
-    for line in ["light a 0", "restart a", "source 20000"] { expect ask("max", line) == "ok" }
-    for student in ["ada", "max"] {
-      for line in ["rotate b 30", "wait", "seed 9"] { expect ask(student, line) == "ok" }
-    }
+    tell("max", ["light a 0", "restart a", "source 20000"])
+    for student in ["ada", "max"] { tell(student, ["rotate b 30", "wait", "seed 9"]) }
 
     expect numbers_of(measure("ada", "0.1")) == numbers_of(measure("max", "0.1"))
     expect numbers_of(ask("ada", "pairs 1")) == numbers_of(ask("max", "pairs 2"))
@@ -406,7 +393,7 @@ test "a histogram shows the cable's delay, and its bins total the pairs included
 test "in a crowded window, the pairs share no detection and agree with the histogram"
     with scenarios {
   with_server(() => {
-    for line in ["source 2000000", "window 500", "delay b -250"] { expect ask("ada", line) == "ok" }
+    tell("ada", ["source 2000000", "window 500", "delay b -250"])
     total = number_in(measure("ada", "0.002"), "pairs")
     pairs = pairs_in(ask("ada", "pairs 1"))
     expect pairs.size == total and total > 500
@@ -493,7 +480,7 @@ test "students at different benches don't disturb each other" with scenarios {
   with_server(() => {
     expect ask("ada", "bench ada") == "ok"
     expect ask("ada", "count 1") == "ok count=1"
-    for line in ["light a 5000000", "rotate a 10"] { expect ask("max", line) == "ok" }
+    tell("max", ["light a 5000000", "rotate a 10"])
     expect field(measure("max", "1"), "valid") == "no"
     expect field(ask("ada", "result 1"), "valid") == "yes"
 
@@ -506,7 +493,7 @@ test "students at different benches don't disturb each other" with scenarios {
 test "counts that differ only in their bench's light aren't mixed up" with scenarios {
   with_server(() => {
     bright = measure("ada", "1")
-    for line in ["bench dark", "source 0"] { expect ask("ada", line) == "ok" }
+    tell("ada", ["bench dark", "source 0"])
     dark = measure("ada", "1")
     expect bright.cut_text("singles_a=").0 == dark.cut_text("singles_a=").0
     expect number_in(bright, "pairs") > 3000 and number_in(dark, "pairs") == 0
@@ -518,7 +505,7 @@ test "counts that differ only in their bench's light aren't mixed up" with scena
 
 test "reconnecting doesn't clear a trip" with scenarios {
   with_server(() => {
-    for line in ["bench ada", "light a 5000000"] { expect ask("ada", line) == "ok" }
+    tell("ada", ["bench ada", "light a 5000000"])
     close("ada")
     expect field(ask("ada", "status"), "bench") == "main"
     expect ask("ada", "bench ada") == "ok"
@@ -542,7 +529,9 @@ test "bad arguments get the usage, and an unknown command closes the connection"
     expect ask("ada", "\r\nrotate a 0\r") == "ok"
 
     reply = write_bytes("ada", "spin\nrotate a 90\n", 1s)
-    expect reply.bytes().starts_with("err unknown the commands are status, bench, rotate")
+    expect reply.bytes()
+      == "err unknown the commands are status, bench, rotate, source, light, restart, delay,"
+        + " window, seed, count, wait, result, pairs, histogram, scan, table, stop, reset\n"
     expect reply.is_closed()
     expect field(ask("max", "status"), "angle_a") == "0.00"
   })
@@ -559,7 +548,7 @@ test "a line that is too long closes the connection" with scenarios {
 
 test "a connection is closed after 30 idle minutes" with scenarios {
   with_server(() => {
-    for student in ["ada", "max"] { expect ask(student, "seed 1") == "ok" }
+    for student in ["ada", "max"] { tell(student, ["seed 1"]) }
     wait(29m)
     expect ask("ada", "seed 1") == "ok"
     wait(2m)
@@ -898,8 +887,8 @@ test "a reset starts seed 1's series again, and keeps the counts and their numbe
     with scenarios {
   with_server(() => {
     tell("ada", ["count 0.2", "wait", "count 0.2", "wait", "reset"])
-    expect measure("ada", "0.2") == "ok count=3 {seed_1_result}"
-    expect ask("ada", "result 1") == "ok count=1 {seed_1_result}"
+    expect measure("ada", "0.2") == seed_1_result(count: 3)
+    expect ask("ada", "result 1") == seed_1_result(count: 1)
     expect ask("ada", "result 2").contains(" singles_a=1244 singles_b=1225 pairs=651 ")
   })
 }
@@ -937,12 +926,6 @@ test "a reset reaches everyone at its bench and nobody else, and takes no argume
   })
 }
 
-test "the unknown error lists reset last" with scenarios {
-  with_server(() => {
-    expect ask("ada", "spin").ends_with(", histogram, scan, table, stop, reset")
-  })
-}
-
 test "a running scan refuses a reset, and gives the table that it would have" with scenarios {
   pause = each(0ms, 1500ms)  // during its first count, and during its move
   with_server(() => {
@@ -974,7 +957,7 @@ test "a running count outlasts a reset, and is marked just for what that disturb
     expect field(ask("max", "status"), "counting") == "yes"
     tell("ada", ["wait"])
     expect ask("ada", "result 1").starts_with("ok count=1 {marks} seconds=1.000 ")
-    expect measure("max", "0.2") == "ok count=2 {seed_1_result}"
+    expect measure("max", "0.2") == seed_1_result(count: 2)
   })
 }
 
@@ -984,7 +967,7 @@ test "a reset leaves a tripped detector off, until it's restarted" with scenario
     tell("ada", ["light {channel} 1000000000", "reset"])
     expect field(ask("ada", "status"), "tripped_{channel}") == "yes"
     tell("ada", ["restart {channel}"])
-    expect measure("ada", "0.2") == "ok count=1 {seed_1_result}"
+    expect measure("ada", "0.2") == seed_1_result(count: 1)
   })
 }
 
@@ -996,7 +979,7 @@ test "a reset doesn't trip a detector that's at its limit" with scenarios {
   with_server(() => {
     tell("ada", lines)
     tell("ada", ["reset"])
-    expect measure("ada", "0.2") == "ok count=1 {seed_1_result}"
+    expect measure("ada", "0.2") == seed_1_result(count: 1)
   })
 }
 
@@ -1020,7 +1003,7 @@ test "a scan that races with a reset has all of the old settings or none" with s
 test "a result shows the seed and the place that its count had" with scenarios {
   with_server(() => {
     tell("ada", ["seed 42", "count 1", "wait", "count 1", "wait", "seed 7"])
-    expect ask("ada", "result 1") == seed_42_result
+    expect ask("ada", "result 1") == seed_42_result(count: 1)
     expect ask("ada", "result 2").ends_with(
       " singles_a=6498 singles_b=6006 pairs=3344 source=20000 light_a=0 light_b=0 seed=42 place=2"
     )

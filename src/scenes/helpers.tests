@@ -17,7 +17,11 @@ pub fn ask(connection: Str, line: Str) -> Text {
 
 // Sends commands that all have to be accepted.
 pub fn tell(connection: Str, lines: [Str]) {
-  for line in lines { expect ask(connection, line).starts_with("ok") }
+  for line in lines {
+    reply = ask(connection, line)
+    has_fields = ["count", "result", "scan", "table"].has(line.cut(' ').0)
+    expect if has_fields { reply.starts_with("ok ") } else { reply == "ok" }
+  }
 }
 
 // Takes a count from start to finish, and returns its result.
@@ -101,17 +105,19 @@ pub const no_count: Str = "err no_count that isn't one of this bench's latest 10
 
 pub const no_scan: Str = "err no_scan that isn't one of the scans that this bench keeps"
 
-// The result of `seed 42` and `count 1` at a new bench.
-pub const seed_42_result: Str =
-  "ok count=1 valid=yes moved=no tripped=no light_changed=no seconds=1.000"
+// The result of a count of 1 s that begins seed 42's series, with a new bench's other settings.
+pub fn seed_42_result(count: Int) -> Text {
+  "ok count={count} valid=yes moved=no tripped=no light_changed=no seconds=1.000"
     + " angle_a=0.00 angle_b=0.00 delay_a=0.0 delay_b=0.0 window=20.0 singles_a=6255 singles_b=5911"
     + " pairs=3201 source=20000 light_a=0 light_b=0 seed=42 place=1"
+}
 
-// The result of `count 0.2` at a new bench, after the count's number.
-pub const seed_1_result: Str =
-  "valid=yes moved=no tripped=no light_changed=no seconds=0.200 angle_a=0.00 angle_b=0.00"
-    + " delay_a=0.0 delay_b=0.0 window=20.0 singles_a=1284 singles_b=1216 pairs=684"
-    + " source=20000 light_a=0 light_b=0 seed=1 place=1"
+// The result of a count of 0.2 s that begins seed 1's series, with a new bench's other settings.
+pub fn seed_1_result(count: Int) -> Text {
+  "ok count={count} valid=yes moved=no tripped=no light_changed=no seconds=0.200"
+    + " angle_a=0.00 angle_b=0.00 delay_a=0.0 delay_b=0.0 window=20.0 singles_a=1284 singles_b=1216"
+    + " pairs=684 source=20000 light_a=0 light_b=0 seed=1 place=1"
+}
 
 // The end of a table, for a scan with a new bench's delays, window and stray light.
 pub fn taken_with(seconds: Str, source: Int = 20_000, seed: Int = 42, place: Int = 1) -> Text {
@@ -125,9 +131,7 @@ pub fn taken_with(seconds: Str, source: Int = 20_000, seed: Int = 42, place: Int
 pub fn correlation(a: F64, b: F64) -> F64 {
   var agreement = 0, total = 0
   for (turn_a, turn_b, sign) in [(0.0, 0.0, 1), (0.0, 90.0, -1), (90.0, 90.0, 1), (90.0, 0.0, -1)] {
-    expect ask("ada", "rotate a {a + turn_a}") == "ok"
-    expect ask("ada", "rotate b {b + turn_b}") == "ok"
-    expect ask("ada", "wait") == "ok"
+    tell("ada", ["rotate a {a + turn_a}", "rotate b {b + turn_b}", "wait"])
     result = measure("ada", "2")
     expect field(result, "valid") == "yes"
     pairs = number_in(result, "pairs")

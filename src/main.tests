@@ -1,12 +1,11 @@
-// These tests run the real main on a simulated network and clock, so a wait takes no time and a
-// race can be repeated.
+// Scenes that span all of the server's commands. Each subject has its own file in scenes/.
 import tasks
 import server/scenarios { checkpoint, close, send_sigterm, wait, write_bytes, write_bytes_until }
 import ./plain_bench { Angles, PlainBench, Request }
 import ./scenes/helpers {
-  ask, bins_in, cell, correlation, expect_repeatable, field, finish_waiting, measure,
-  measure_in_turn, no_count, no_scan, number_in, numbers_of, pairs_in, seed_1_result,
-  seed_42_result, taken_with, tell, time_wait, with_server, without_totals,
+  ask, bins_in, correlation, expect_repeatable, field, finish_waiting, measure, no_count, no_scan,
+  number_in, numbers_of, pairs_in, seed_1_result, seed_42_result, taken_with, tell, time_wait,
+  with_server, without_totals,
 }
 
 test "the session in README.md runs as shown" with scenarios {
@@ -41,70 +40,6 @@ test "a result gives each channel its own angle, delay and total" with scenarios
       == "ok count=1 valid=no moved=yes tripped=yes light_changed=no seconds=1.000 angle_a=12.50"
         + " angle_b=-30.00 delay_a=1.5 delay_b=-4.0 window=8.0 singles_a=0 singles_b={singles_b}"
         + " pairs=0 source=20000 light_a=2000000 light_b=0 seed=1 place=1"
-  })
-}
-
-test "every reply about a count says what disturbed it" with scenarios {
-  (lines, marks) = each(
-    (["rotate a 0", "light b 0"], "valid=yes moved=no tripped=no light_changed=no"),
-    (["rotate b 1", "light b 0"], "valid=no moved=yes tripped=no light_changed=no"),
-    (["rotate a 0", "light b 1000"], "valid=no moved=no tripped=no light_changed=yes"),
-    (["rotate b 1", "light b 1000"], "valid=no moved=yes tripped=no light_changed=yes"),
-    (["rotate a 0", "light b 2000000"], "valid=no moved=no tripped=yes light_changed=yes"),
-    (["rotate a 1", "light a 2000000"], "valid=no moved=yes tripped=yes light_changed=yes"),
-  )
-  with_server(() => {
-    expect ask("ada", "count 1") == "ok count=1"
-    tell("max", lines)
-    expect ask("ada", "wait") == "ok"
-    for line in ["result 1", "pairs 1", "histogram 1 0 1 1"] {
-      expect ask("ada", line).starts_with("ok count=1 {marks} ")
-    }
-  })
-}
-
-test "the same rate, a refused rate and a change after the end don't mark a count" with scenarios {
-  with_server(() => {
-    expect ask("ada", "seed 42") == "ok"
-    expect ask("ada", "count 1") == "ok count=1"
-    tell("ada", ["source 20000", "light a 0"])
-    expect ask("ada", "source -1").starts_with("err usage")
-    tell("ada", ["window 5", "restart a"])
-    expect field(ask("ada", "status"), "counting") == "yes"
-    tell("ada", ["wait", "source 0"])
-    expect ask("ada", "result 1") == seed_42_result(count: 1)
-  })
-}
-
-test "a change of light that's undone at once marks that count, and not the next" with scenarios {
-  with_server(() => {
-    expect ask("ada", "light b 500") == "ok"
-
-    // The lines are sent together, so both changes come in the count's first microsecond.
-    replies = write_bytes("ada", "count 1\nsource 0\nsource 20000\n", 1s)
-    expect replies.bytes() == "ok count=1\nok\nok\n"
-    expect ask("ada", "wait") == "ok"
-    for line in ["result 1", "pairs 1", "histogram 1 5 0.5 9"] {
-      expect ask("ada", line)
-        .starts_with("ok count=1 valid=no moved=no tripped=no light_changed=yes ")
-    }
-
-    expect ask("ada", "result 1").ends_with(" source=20000 light_a=0 light_b=500 seed=1 place=1")
-    expect field(measure("ada", "0.1"), "valid") == "yes"
-  })
-}
-
-test "a result has the light from before a change that tripped a detector" with scenarios {
-  with_server(() => {
-    expect ask("ada", "count 1") == "ok count=1"
-    tell("ada", ["light a 2000000", "wait"])
-    first = ask("ada", "result 1")
-    expect first.starts_with("ok count=1 valid=no moved=no tripped=yes light_changed=yes ")
-    expect field(first, "light_a") == "0"
-
-    second = measure("ada", "0.1")
-    expect second.starts_with("ok count=2 valid=no moved=no tripped=yes light_changed=no ")
-    expect field(second, "light_a") == "2000000"
   })
 }
 
@@ -173,126 +108,6 @@ test "a restart that races with a lamp never leaves the detector on" with scenar
   })
 }
 
-test "a negative number isn't a kept count, and a bad argument still gets the usage"
-    with scenarios {
-  with_server(() => {
-    for line in ["result -1", "pairs -1", "histogram -1 0 1 1"] {
-      expect ask("ada", line) == no_count
-    }
-
-    for line in ["result 1.5", "histogram -1 0 0 1"] {
-      expect ask("ada", line).starts_with("err usage ")
-    }
-  })
-}
-
-test "a number that isn't a kept count gives no_count, unless no count could reach it" (drawn: Int)
-    with scenarios {
-  with_server(() => {
-    tell("ada", ["count 0.001", "wait", "count 0.001", "wait"])
-    for number in [drawn, Int.min_value(), 1 << 56, (1 << 56) + 1] {
-      start = if number > 1 << 56 {
-        "err usage "
-      } else if 1 <= number <= 2 {
-        "ok "
-      } else {
-        no_count
-      }
-
-      for line in ["result {number}", "pairs {number}", "histogram {number} 0 1 1"] {
-        expect ask("ada", line).starts_with(start)
-      }
-    }
-  })
-}
-
-test "a count takes its time, and its result outlasts the next count" with scenarios {
-  with_server(() => {
-    expect ask("ada", "result 1") == no_count
-    since = checkpoint()
-    expect ask("ada", "count 2.5") == "ok count=1"
-    expect field(ask("max", "status"), "counting") == "yes"
-    expect ask("ada", "result 1") == "err busy count 1 is still running"
-    expect ask("ada", "wait") == "ok"
-    expect 2500 <= checkpoint().at - since.at < 2700
-    expect ask("max", "result 1")
-      .starts_with("ok count=1 valid=yes moved=no tripped=no light_changed=no seconds=2.500")
-
-    expect field(measure("max", "1"), "count") == "2"
-    expect ask("ada", "result 1")
-      .starts_with("ok count=1 valid=yes moved=no tripped=no light_changed=no seconds=2.500")
-  })
-}
-
-test "a finished count reads the same to everyone while a later one is disturbed" with scenarios {
-  with_server(() => {
-    tell("ada", ["seed 42", "count 1", "wait"])
-    lines = ["pairs 1", "histogram 1 5 0.5 9"]
-    replies = lines.map(line => ask("ada", line))
-    tell("max", ["count 5", "rotate a 45", "light b 2000000"])
-
-    // Only Ada's connection has worked this count out before.
-    for student in ["ada", "max"] {
-      expect ask(student, "result 1") == seed_42_result(count: 1)
-      expect lines.map(line => ask(student, line)) == replies
-      for line in ["result 2", "pairs 2", "histogram 2 5 0.5 9"] {
-        expect ask(student, line) == "err busy count 2 is still running"
-      }
-
-      for line in ["result 3", "result 0", "pairs 3", "histogram 0 5 0.5 9"] {
-        expect ask(student, line) == no_count
-      }
-    }
-  })
-}
-
-test "each kept count has its own numbers" with scenarios {
-  with_server(() => {
-    tell("ada", ["seed 42", "count 1", "wait", "count 1", "wait"])
-
-    expect ask("ada", "result 2").contains(" singles_a=6498 singles_b=6006 pairs=3344 ")
-    expect ask("ada", "histogram 1 5 0.5 9")
-      .ends_with(" included=3199 below=2 above=0 bins=0,5,141,666,1141,921,297,28,0")
-    expect ask("ada", "histogram 2 5 0.5 9")
-      .ends_with(" included=3341 below=2 above=1 bins=0,10,154,641,1193,1001,310,32,0")
-  })
-}
-
-test "a bench keeps 100 counts with the running one, and a refused count discards none"
-    with scenarios {
-  with_server(() => {
-    results = List.filled_by(100, _ => measure("ada", "0.001"))
-    expect ask("ada", "result 1") == results[0]
-    expect results[0].starts_with("ok count=1 ")
-
-    expect ask("ada", "count 5") == "ok count=101"
-    for line in ["result 1", "pairs 1", "histogram 1 0 1 1"] { expect ask("ada", line) == no_count }
-    expect ask("ada", "count 1") == "err busy count 101 is still running"
-    expect ask("ada", "result 2") == results[1] and ask("ada", "result 100") == results[99]
-
-    expect ask("ada", "wait") == "ok"
-    expect ask("ada", "count 1") == "ok count=102"
-    expect ask("max", "result 2") == no_count
-    for number in 3..=100 { expect ask("max", "result {number}") == results[number - 1] }
-  })
-}
-
-test "scripts that take turns at a bench each get all of their own results" with scenarios {
-  with_server(() => {
-    lengths = ["0.011", "0.012"]
-    results = simulate(only: [], () => tasks.map_index(2, i => {
-      List.filled_by(20, _ => measure_in_turn("client-{i}", lengths[i]))
-    }))
-
-    for i, own in results {
-      expect own.all(result => field(result, "seconds") == lengths[i])
-    }
-
-    numbers = results.flat_map(own => own.map(result => number_in(result, "count")))
-    expect numbers.sorted() == List.filled_by(40, i => i + 1)
-  })
-}
-
 test "a wait lasts for the slower polarizer, and not for what starts after it" with scenarios {
   (slower, faster) = each(("a", "b"), ("b", "a"))
   with_server(() => {
@@ -306,25 +121,6 @@ test "a wait lasts for the slower polarizer, and not for what starts after it" w
     reply = write_bytes_until("ada", "", 2s, so_far => so_far.bytes().contains("tripped_b"))
     status = reply.bytes().utf8_lossy()
     expect field(status, "angle_{slower}") == "200.00" and field(status, "counting") == "yes"
-  })
-}
-
-test "a stopped count keeps its number and its place in the series, and can't be read"
-    with scenarios {
-  with_server(() => {
-    tell("ada", ["stop", "seed 42", "count 60"])
-    tell("max", ["stop", "stop"])
-    expect ask("ada", "status").contains(" count=1 counting=no ")
-    second = measure("ada", "1")
-    expect second.starts_with("ok count=2 valid=yes ")
-    expect second.contains(" singles_a=6498 singles_b=6006 pairs=3344 ")
-    expect second.ends_with(" seed=42 place=2")
-
-    expect ask("max", "stop") == "ok"
-    expect ask("max", "result 2") == second
-    for line in ["result 1", "pairs 1", "histogram 1 0 1 1"] {
-      expect ask("ada", line) == "err stopped count 1 was stopped before its end"
-    }
   })
 }
 
@@ -433,46 +229,6 @@ test "a Bell test beats the classical limit of 2" with scenarios {
       + correlation(45.0, 22.5)
       + correlation(45.0, 67.5)
     expect (s - 0.97 * 8.0.sqrt()).abs() < 0.05
-  })
-}
-
-test "a count is invalid if another client turns a polarizer during it" with scenarios {
-  with_server(() => {
-    expect ask("ada", "count 2") == "ok count=1"
-    expect ask("max", "rotate a 1") == "ok"
-    expect ask("ada", "wait") == "ok"
-    expect ask("ada", "result 1").starts_with("ok count=1 valid=no moved=yes tripped=no")
-    expect field(ask("ada", "histogram 1 0 1 1"), "valid") == "no"
-  })
-}
-
-test "of clients that start a count at once, only one does" with scenarios {
-  with_server(() => {
-    replies = simulate(only: [], () => tasks.map_index(3, i => ask("client-{i}", "count 5")))
-    busy = "err busy count 1 is still running"
-    expect replies.sorted() == [busy, busy, "ok count=1"]
-  })
-}
-
-test "a count that races with a rotation is invalid, whichever comes first" with scenarios {
-  with_server(() => {
-    lines = ["count 1", "rotate b 45"]
-    _ = simulate(only: [], () => tasks.map_index(2, i => ask("client-{i}", lines[i])))
-    expect ask("ada", "wait") == "ok"
-    expect field(ask("ada", "result 1"), "valid") == "no"
-  })
-}
-
-test "a count that races with a change of light is invalid, unless it starts in the new light"
-    with scenarios {
-  with_server(() => {
-    lines = ["count 1", "source 0", "source 0"]
-    _ = simulate(only: [], () => tasks.map_index(3, i => ask("client-{i}", lines[i])))
-    expect ask("ada", "wait") == "ok"
-    result = ask("ada", "result 1")
-    expect field(result, "valid") == "no" or number_in(result, "pairs") == 0
-    expect field(result, "light_changed")
-      == if field(result, "source") == "0" { "no" } else { "yes" }
   })
 }
 

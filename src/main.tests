@@ -1,10 +1,10 @@
 // Scenes that span all of the server's commands. Each subject has its own file in scenes/.
 import tasks
-import server/scenarios { checkpoint, close, send_sigterm, wait, write_bytes, write_bytes_until }
+import server/scenarios { checkpoint, send_sigterm, wait, write_bytes, write_bytes_until }
 import ./plain_bench { Angles, PlainBench, Request }
 import ./scenes/helpers {
-  ask, expect_repeatable, field, finish_waiting, measure, no_count, no_scan, number_in,
-  seed_1_result, seed_42_result, taken_with, tell, time_wait, with_server, without_totals,
+  ask, expect_repeatable, field, finish_waiting, measure, number_in, seed_1_result, seed_42_result,
+  taken_with, tell, time_wait, with_server, without_totals,
 }
 
 test "the session in README.md runs as shown" with scenarios {
@@ -182,57 +182,6 @@ test "a shutdown doesn't wait for an idle client or a waiting one" with scenario
   })
 }
 
-test "a scan's points are ordinary counts, which give the numbers that they do by hand"
-    with scenarios {
-  with_server(() => {
-    tell("ada", ["seed 42", "scan 0.1 0,45 20:0:15", "wait"])
-    tell("max", ["bench max", "seed 42"])
-    for at, (a, b) in [(0, 20), (0, 5), (45, 20), (45, 5)] {
-      tell("max", ["rotate a {a}", "rotate b {b}", "wait"])
-      expect measure("max", "0.1") == ask("ada", "result {at + 1}")
-    }
-
-    expect measure("max", "0.1") == measure("ada", "0.1")
-  })
-}
-
-test "a running scan refuses whatever would change its points" with scenarios {
-  scan = each("scan 1 0 300", "scan 60 0 0")
-  with_server(() => {
-    expect ask("ada", "status").ends_with(" tripped_b=no scan=0 scanning=no")
-    expect ask("ada", scan) == "ok scan=1 points=1"
-    for line in ["count 1", "scan 1 0 0", "rotate a 9", "delay a 1", "window 5", "seed 7"] {
-      expect ask("max", line) == "err busy scan 1 is still running"
-    }
-
-    tell("max", ["source 5", "light a 6", "restart b"])
-    status = ask("max", "status")
-    expect status.contains(" seed=1 source=5 window=20.0 angle_a=0.00 moving_a=no delay_a=0.0 ")
-    expect status.ends_with(" scan=1 scanning=yes")
-  })
-}
-
-test "of clients that start a scan or a count at once, only one does" with scenarios {
-  with_server(() => {
-    lines = ["scan 5 0 90", "scan 5 0 0", "count 5"]
-    replies = simulate(only: [], () => tasks.map_index(3, i => ask("client-{i}", lines[i])))
-    expect replies.count(reply => reply.starts_with("ok")) == 1
-    expect replies.count(reply => reply.starts_with("err busy")) == 2
-  })
-}
-
-test "a scan that's over a limit or badly written gets the usage" with scenarios {
-  with_server(() => {
-    lists = ["0:100:1", "0:90:0", "90:0:-10", "0,10:20:5", "361"]
-    others: List<Text> = ["scan 60 0 0:10:1", "scan 1 0,,5 0", "scan 0 0 0", "scan 1 0"]
-    for line in lists.map(list => "scan 1 0 {list}") + others {
-      expect ask("ada", line).starts_with("err usage scan ")
-    }
-
-    expect ask("ada", "scan 60 -5:-5:1 1:10:1") == "ok scan=1 points=10"
-  })
-}
-
 test "a wait lasts for the longest scan, which is longer than the idle limit" with scenarios {
   with_server(() => {
     since = checkpoint()
@@ -257,160 +206,6 @@ test "after a stop, a wait lasts for a move that its scan began later" with scen
     finish_waiting("ada")
     expect 3000 <= checkpoint().at - since.at < 3500
     expect field(ask("ada", "status"), "angle_b") == "100.00"
-  })
-}
-
-test "a scan's table lists its points, and then stays the same" with scenarios {
-  with_server(() => {
-    tell("ada", ["seed 42"])
-    since = checkpoint()
-    expect ask("ada", "scan 0.2 0 0:90:30") == "ok scan=1 points=4"
-    expect ask("ada", "wait") == "ok"
-    expect 2600 <= checkpoint().at - since.at < 2800
-    for student in ["ada", "ada", "max"] {
-      expect ask(student, "table 1")
-        == "ok scan=1 state=done valid=yes tripped=no light_changed=no points=4 counts=1,2,3,4"
-          + " angle_a=0.00,0.00,0.00,0.00 angle_b=0.00,30.00,60.00,90.00"
-          + " singles_a=1226,1268,1287,1234 singles_b=1175,1169,1204,1183 pairs=635,488,161,12"
-          + taken_with("0.200")
-      expect ask(student, "result 2")
-        == "ok count=2 valid=yes moved=no tripped=no light_changed=no seconds=0.200 angle_a=0.00"
-          + " angle_b=30.00 delay_a=0.0 delay_b=0.0 window=20.0 singles_a=1268 singles_b=1169"
-          + " pairs=488 source=20000 light_a=0 light_b=0 seed=42 place=2"
-      tell("ada", ["source 0", "stop", "light a 2000000"])
-    }
-  })
-}
-
-test "a scan goes on when everyone has disconnected" with scenarios {
-  with_server(() => {
-    tell("ada", ["seed 42", "count 0.1", "wait", "scan 0.1 0,45 20:0:15"])
-    close("ada")
-    wait(3s)
-    expect ask("max", "table 1").ends_with(
-      " points=4 counts=2,3,4,5 angle_a=0.00,0.00,45.00,45.00 angle_b=20.00,5.00,20.00,5.00"
-        + " singles_a=605,639,642,660 singles_b=583,595,603,594 pairs=284,336,279,201"
-        + taken_with("0.100", place: 2)
-    )
-    status = ask("max", "status")
-    expect field(status, "count") == "5" and status.ends_with(" scan=1 scanning=no")
-
-    next = measure("max", "0.1")
-    expect next.starts_with("ok count=6 ") and next.contains(" angle_a=45.00 angle_b=5.00 ")
-    expect next.contains(" singles_a=643 singles_b=617 pairs=222 ")
-  })
-}
-
-test "a scan that's stopped during its first move has used no count" with scenarios {
-  with_server(() => {
-    tell("ada", ["seed 42", "scan 1 0 90"])
-    for line in ["count 1", "scan 1 0 0", "rotate a 0", "delay a 1", "window 5", "seed 1"] {
-      expect ask("max", line).starts_with("err busy ")
-    }
-
-    expect ask("max", "result 1") == no_count
-    status = ask("max", "status")
-    expect status.contains(" count=0 counting=no ") and field(status, "moving_b") == "yes"
-    expect status.ends_with(" scan=1 scanning=yes")
-    rest = "valid=no tripped=no light_changed=no points=1"
-      + " counts= angle_a= angle_b= singles_a= singles_b= pairs="
-      + taken_with("1.000")
-    expect ask("max", "table 1") == "ok scan=1 state=running {rest}"
-
-    expect ask("max", "stop") == "ok"
-    expect measure("max", "0.1").starts_with("ok count=1 valid=no moved=yes ")
-    expect field(ask("max", "status"), "angle_b") == "90.00"
-    expect ask("max", "table 1") == "ok scan=1 state=stopped {rest}"
-  })
-}
-
-test "a change of light between two valid counts marks their scan" with scenarios {
-  with_server(() => {
-    tell("ada", ["seed 42", "scan 0.1 0 0,90"])
-    wait(900ms)
-    tell("ada", ["source 10000", "wait"])
-    for number in 1..=2 {
-      expect field(ask("ada", "result {number}"), "valid") == "yes"
-    }
-
-    expect ask("ada", "table 1")
-      == "ok scan=1 state=done valid=no tripped=no light_changed=yes points=2 counts=1,2"
-        + " angle_a=0.00,0.00 angle_b=0.00,90.00 singles_a=615,306 singles_b=557,295 pairs=303,1"
-        + taken_with("0.100")
-  })
-}
-
-test "a trip marks a scan, and doesn't end it" with scenarios {
-  with_server(() => {
-    tell("ada", ["seed 42", "scan 0.1 0 0,90"])
-    wait(900ms)
-    tell("ada", ["light a 2000000", "wait"])
-    reply = ask("ada", "table 1")
-    expect reply.starts_with("ok scan=1 state=done valid=no tripped=yes light_changed=yes ")
-    expect reply.ends_with(" singles_a=615,0 singles_b=557,546 pairs=303,0" + taken_with("0.100"))
-    expect field(ask("ada", "result 1"), "valid") == "yes"
-    expect ask("ada", "result 2")
-      .starts_with("ok count=2 valid=no moved=no tripped=yes light_changed=no ")
-  })
-}
-
-test "a scan that's stopped during a count keeps its finished points" with scenarios {
-  with_server(() => {
-    tell("ada", ["seed 42"])
-    since = checkpoint()
-    _ = write_bytes("ada", "scan 1 0 0,0,0,0\nwait\n", 1s)
-    wait(1400ms)
-    expect ask("max", "stop") == "ok"
-    finish_waiting("ada")
-    expect 1500 <= checkpoint().at - since.at < 2000
-    expect ask("ada", "table 1")
-      == "ok scan=1 state=stopped valid=no tripped=no light_changed=no points=4 counts=1"
-        + " angle_a=0.00 angle_b=0.00 singles_a=6255 singles_b=5911 pairs=3201"
-        + taken_with("1.000")
-    expect ask("ada", "result 2").starts_with("err stopped ") and ask("ada", "result 3") == no_count
-    expect measure("ada", "1").contains(" singles_a=6507 singles_b=6040 pairs=3330 ")
-
-    expect ask("ada", "count 60") == "ok count=4"
-    expect ask("ada", "scan 1 0 0") == "err busy count 4 is still running"
-    expect ask("ada", "stop") == "ok"
-    expect ask("ada", "pairs 4").starts_with("err stopped ")
-    expect ask("ada", "count 1") == "ok count=5"
-  })
-}
-
-test "a bench keeps its latest 10 scans, while it has all of their counts" with scenarios {
-  with_server(() => {
-    tell("ada", ["seed 42"])
-    expect ask("ada", "scan 0.001 0:0.09:0.01 0:0.09:0.01") == "ok scan=1 points=100"
-    tell("ada", ["wait"])
-    expect field(ask("ada", "table 1"), "counts") == List.filled_by(100, i => "{i + 1}").join(",")
-
-    tell("ada", ["count 0.001", "wait", "result 2"])
-    expect ask("ada", "table 1") == no_scan
-    for _ in 0..11 { tell("ada", ["scan 0.001 0 0", "wait"]) }
-    for number in 3..=12 {
-      expect field(ask("ada", "table {number}"), "counts") == "{number + 100}"
-    }
-
-    for number in [-1, 0, 2, 13] { expect ask("ada", "table {number}") == no_scan }
-  })
-}
-
-test "a connection's kept rows aren't given for a look-alike scan" with scenarios {
-  with_server(() => {
-    tell("ada", ["scan 1 0 0,0,0"])
-    wait(1s)
-    expect field(ask("ada", "table 1"), "counts") == "1"
-    tell("ada", ["wait"])
-    bright = ask("ada", "table 1")
-    expect bright == ask("max", "table 1")
-
-    tell("ada", ["bench dark", "source 0", "scan 1 0 0,0"])
-    expect field(ask("ada", "table 1"), "pairs") == ""
-    tell("ada", ["wait", "bench main", "table 1", "bench dark"])
-    expect field(ask("ada", "table 1"), "pairs") == "0,0"
-    tell("ada", ["bench main"])
-    expect ask("ada", "table 1") == bright
   })
 }
 
@@ -563,37 +358,6 @@ test "a scan that races with a reset has all of the old settings or none" with s
       expect replies[0] == "err busy scan 1 is still running"
       expect field(reply, "pairs") == "1626,1250"
     }
-  })
-}
-
-test "a table shows what its scan was accepted with, even if no point began" with scenarios {
-  with_server(() => {
-    tell("ada", ["seed 42", "source 50000", "light b 7000", "delay a 7.3", "window 1"])
-    tell("ada", ["count 1", "stop", "scan 0.2 0 0,30", "wait", "reset"])
-    expect ask("ada", "table 1")
-      == "ok scan=1 state=done valid=yes tripped=no light_changed=no points=2 counts=2,3"
-        + " angle_a=0.00,0.00 angle_b=0.00,30.00 singles_a=3082,3052 singles_b=3560,3622"
-        + " pairs=1547,1164 seconds=0.200 delay_a=7.3 delay_b=0.0 window=1.0 source=50000"
-        + " light_a=0 light_b=7000 seed=42 place=2"
-    expect ask("ada", "result 3").ends_with(" seed=42 place=3")
-
-    tell("ada", ["wait", "scan 1 90 0", "stop"])
-    expect ask("ada", "table 2")
-      == "ok scan=2 state=stopped valid=no tripped=no light_changed=no points=1 counts= angle_a="
-        + " angle_b= singles_a= singles_b= pairs= seconds=1.000 delay_a=0.0 delay_b=0.0 window=20.0"
-        + " source=20000 light_a=0 light_b=0 seed=1 place=1"
-  })
-}
-
-test "a table shows that someone else reset the bench before its scan" with scenarios {
-  with_server(() => {
-    tell("ada", ["seed 42", "delay a 7.3", "window 1"])
-    tell("max", ["reset"])
-    tell("ada", ["scan 0.2 0 0", "wait"])
-    expect ask("ada", "table 1")
-      == "ok scan=1 state=done valid=yes tripped=no light_changed=no points=1 counts=1 angle_a=0.00"
-        + " angle_b=0.00 singles_a=1284 singles_b=1216 pairs=684 seconds=0.200 delay_a=0.0"
-        + " delay_b=0.0 window=20.0 source=20000 light_a=0 light_b=0 seed=1 place=1"
   })
 }
 

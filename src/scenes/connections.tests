@@ -3,11 +3,12 @@ import server/scenarios { checkpoint, send_sigterm, wait, write_bytes }
 import ./helpers { ask, field, tell, with_server }
 
 test "bad arguments get the usage, and an unknown command closes the connection" with scenarios {
+  unknown = each("spin", "STATUS")
   with_server(() => {
     expect ask("ada", "rotate a") == "err usage rotate a|b DEGREES (-360 to 360, in steps of 0.01)"
     expect ask("ada", "\r\nrotate a 0\r") == "ok"
 
-    reply = write_bytes("ada", "spin\nrotate a 90\n", 1s)
+    reply = write_bytes("ada", "{unknown}\nrotate a 90\n", 1s)
     expect reply.bytes()
       == "err unknown the commands are status, bench, rotate, source, light, restart, delay,"
         + " window, seed, count, wait, result, pairs, histogram, scan, table, stop, reset\n"

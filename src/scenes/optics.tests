@@ -16,6 +16,16 @@ test "a polarizer takes time to turn, and every client sees it" with scenarios {
   })
 }
 
+test "an angle may have an exponent, but a rate is plain digits" with scenarios {
+  with_server(() => {
+    tell("ada", ["rotate a 1e1", "wait"])
+    expect field(ask("ada", "status"), "angle_a") == "10.00"
+    for rate in ["1e6", "20000.0"] {
+      expect ask("ada", "source {rate}") == "err usage source PAIRS_PER_SECOND (0 to 1000000000)"
+    }
+  })
+}
+
 test "a tripped detector can't be restarted while the light remains" with scenarios {
   with_server(() => {
     expect ask("ada", "source 3000000") == "ok"

@@ -34,6 +34,28 @@ test "a result shows the seed and the place that its count had" with scenarios {
   })
 }
 
+test "the largest seed gives its own numbers, and is shown in full" with scenarios {
+  with_server(() => {
+    tell("ada", ["seed 9223372036854775807"])
+    expect measure("ada", "0.1").ends_with(
+      " singles_a=633 singles_b=606 pairs=330 source=20000 light_a=0 light_b=0"
+        + " seed=9223372036854775807 place=1"
+    )
+  })
+}
+
+test "a short count lists each of its pairs, and a histogram sorts their delays" with scenarios {
+  with_server(() => {
+    tell("ada", ["seed 42", "count 0.002", "wait"])
+    expect ask("ada", "pairs 1")
+      == "ok count=1 valid=yes moved=no tripped=no light_changed=no pairs=5 listed=5"
+        + " times=9732.4:9740.1,616630.2:616637.3,1699798.1:1699805.6,1778444.4:1778451.1,"
+        + "1993432.0:1993439.1"
+    expect ask("ada", "histogram 1 6 0.5 5")
+      .ends_with(" start=6.0 width=0.5 included=5 below=0 above=0 bins=0,1,2,2,0")
+  })
+}
+
 test "a list of pairs stops at a thousand, and may be empty" with scenarios {
   with_server(() => {
     total = number_in(measure("ada", "1"), "pairs")

@@ -29,6 +29,35 @@ test "a scan that's over a limit or badly written gets the usage" with scenarios
   })
 }
 
+test "a comma separates two angles, and is never a decimal point" with scenarios {
+  with_server(() => {
+    expect ask("ada", "scan 0.1 0 22,5") == "ok scan=1 points=2"
+    tell("ada", ["wait"])
+    expect ask("ada", "table 1").contains(
+      " counts=1,2 angle_a=0.00,0.00 angle_b=22.00,5.00 singles_a=631,597 singles_b=613,605"
+        + " pairs=288,306 "
+    )
+    expect ask("ada", "window 1,5").starts_with("err usage ")
+  })
+}
+
+test "a scan redirects a polarizer that's turning, and counts once it's at rest" with scenarios {
+  with_server(() => {
+    start = checkpoint()
+    tell("ada", ["rotate a 360"])
+    wait(Duration.from_ms(start.at + 500 - checkpoint().at))
+    since = checkpoint()
+    expect write_bytes("ada", "scan 0.1 0 0\nwait\n", 1s).bytes() == "ok scan=1 points=1\n"
+    finish_waiting("ada")
+    expect 740 <= checkpoint().at - since.at < 760  // 0.6 s, and 150 ms for the scene to hear it
+    reply = ask("ada", "table 1")
+    expect field(reply, "valid") == "yes"
+    expect reply.contains(
+      " counts=1 angle_a=0.00 angle_b=0.00 singles_a=637 singles_b=598 pairs=324 "
+    )
+  })
+}
+
 test "a running scan refuses whatever would change its points" with scenarios {
   scan = each("scan 1 0 300", "scan 60 0 0")
   with_server(() => {

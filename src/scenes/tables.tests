@@ -54,6 +54,16 @@ test "a trip marks a scan, and doesn't end it" with scenarios {
   })
 }
 
+test "a detector that's already off marks a scan, though the light is steady" with scenarios {
+  with_server(() => {
+    tell("ada", ["light b 2000000", "light b 0", "scan 0.1 0 0,10", "wait"])
+    expect ask("ada", "table 1")
+      == "ok scan=1 state=done valid=no tripped=yes light_changed=no points=2 counts=1,2"
+        + " angle_a=0.00,0.00 angle_b=0.00,10.00 singles_a=622,635 singles_b=0,0 pairs=0,0"
+        + taken_with("0.100", seed: 1)
+  })
+}
+
 test "a table shows what its scan was accepted with, even if no point began" with scenarios {
   with_server(() => {
     tell("ada", ["seed 42", "source 50000", "light b 7000", "delay a 7.3", "window 1"])

@@ -58,6 +58,22 @@ test "after a stop, a wait lasts for a move that its scan began later" with scen
   })
 }
 
+test "after 10 more scans, a wait no longer lasts for a move that its scan began later"
+    with scenarios {
+  (more_scans, ms) = each((9, 3000), (10, 1500))
+  with_server(() => {
+    since = checkpoint()
+    _ = write_bytes("ada", "scan 1 0 0,100,0\nwait\n", 1s)
+    wait(1400ms)
+
+    // These scans keep b turning to 100°, which it reaches at 3 s.
+    lines = "stop\n" + "scan 1 0 100\nstop\n".repeat(more_scans)
+    expect not write_bytes("max", lines, 1s).bytes().contains("err")
+    finish_waiting("ada")
+    expect ms <= checkpoint().at - since.at < ms + 500
+  })
+}
+
 test "a wait ends once someone else has brought its polarizer to rest" with scenarios {
   (own, others) =
     each(("rotate a 360", "reset"), ("rotate a 360", "rotate a 0"), ("scan 1 360 0", "stop\nreset"))

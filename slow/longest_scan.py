@@ -1,26 +1,17 @@
 #!/usr/bin/env python3
 """Takes the longest, brightest scan, and reads its table while others work. Usage: longest_scan.py PROGRAM"""
 import concurrent.futures
-import socket
-import subprocess
+import os
 import sys
 import time
 
-server = subprocess.Popen([sys.argv[1], "--listen", "127.0.0.1:0"], stdout=subprocess.PIPE, text=True)
-try:
-    port = int(server.stdout.readline().split(":")[-1])
+sys.path.insert(0, os.path.join(os.path.dirname(__file__), "../test"))
+from harness import Client, run_server
+
+with run_server(sys.argv[1]) as port:
 
     def connect():
-        stream = socket.create_connection(("127.0.0.1", port), timeout=900).makefile("rw")
-
-        def ask(*commands):
-            for command in commands:
-                print(command, file=stream, flush=True)
-                reply = stream.readline()
-                assert reply.startswith("ok"), (command, reply)
-            return dict(field.split("=") for field in reply.split()[1:])
-
-        return ask
+        return Client(port, timeout=900).ask
 
     bright = connect()
     bright("source 2000000", "window 500", "scan 60 0 0:0.09:0.01")
@@ -63,6 +54,3 @@ try:
     assert table["valid"] == "yes" and len(pairs) == 10 and min(map(int, pairs)) > 20_000_000, table
     assert bright("result 10")["pairs"] == pairs[9]
     print("passed")
-finally:
-    server.terminate()
-    server.wait()

@@ -6,21 +6,10 @@ import socket
 import subprocess
 import sys
 
-BELL = os.path.join(os.path.dirname(__file__), "../examples/bell.py")
-PORT = int(os.environ["PORT"])
-ANSWERS = ["b is 7.30 ns behind a", "S = 2.75, where a local theory allows at most 2"]
+from harness import BELL, BELL_ANSWERS, Client, run_server
 
 
-def connect():
-    return socket.create_connection(("127.0.0.1", PORT), timeout=120).makefile("rw")
-
-
-def ask(stream, command):
-    print(command, file=stream, flush=True)
-    return stream.readline()
-
-
-def run_bell(bench, commands, when, scan):
+def run_bell(port, bench, commands, when, scan):
     """Relays the example's lines, so that the other's commands come before or during its nth scan."""
     with socket.create_server(("127.0.0.1", 0)) as relay:
         relay.settimeout(120)
@@ -28,30 +17,29 @@ def run_bell(bench, commands, when, scan):
         bell = subprocess.Popen(arguments, stdout=subprocess.PIPE, stderr=subprocess.PIPE, text=True)
         client, _ = relay.accept()
 
-    with client, connect() as own, connect() as other:
-        ask(other, f"bench {bench}")
+    with client, Client(port) as own, Client(port) as other:
+        other.ask(f"bench {bench}")
         scans = 0
         for line in client.makefile():
             scans += line.startswith("scan ")
             is_due = line.startswith("scan ") and scans == scan
             if is_due and when == "before":
-                for command in commands:
-                    assert ask(other, command).startswith("ok"), command
-            reply = ask(own, line.strip())
+                other.ask(*commands)
+            reply = own.send(line.strip())
             if is_due and when == "during":
                 for command in commands:
-                    ask(other, command)  # The scan refuses some of them.
+                    other.send(command)  # The scan refuses some of them.
             client.sendall(reply.encode())
 
     printed, error = bell.communicate()
     return bell.returncode, printed.splitlines(), error
 
 
-def check(bench, commands, settings, when, scan):
+def check(port, bench, commands, settings, when, scan):
     """Returns what went wrong, if anything did."""
-    code, printed, error = run_bell(bench, commands, when, scan)
-    is_right = code == 0 and printed == ANSWERS
-    has_stopped = code == 1 and printed == ANSWERS[: scan - 1] and error and "Traceback" not in error
+    code, printed, error = run_bell(port, bench, commands, when, scan)
+    is_right = code == 0 and printed == BELL_ANSWERS
+    has_stopped = code == 1 and printed == BELL_ANSWERS[: scan - 1] and error and "Traceback" not in error
     setting = settings[scan - 1] if when == "before" else None
     if not (has_stopped and f"{setting}=" in error if setting else is_right or has_stopped):
         return f"{commands} {when} scan {scan}: exit code {code}, {printed}, {error!r}"
@@ -78,13 +66,8 @@ MEDDLING = [
 ]
 CASES = [(*each, when, scan) for each in MEDDLING for when in ["before", "during"] for scan in [1, 2]]
 
-server = subprocess.Popen([os.environ["PROGRAM"], "--listen", f"127.0.0.1:{PORT}"], stdout=subprocess.PIPE)
-try:
-    server.stdout.readline()
+with run_server(os.environ["PROGRAM"]) as port:
     with concurrent.futures.ThreadPoolExecutor(len(CASES)) as pool:
-        runs = [pool.submit(check, f"bench-{at}", *case) for at, case in enumerate(CASES)]
-    failures = [run.result() for run in runs if run.result()]
-    sys.exit("\n".join(failures) or None)
-finally:
-    server.terminate()
-    server.wait()
+        runs = [pool.submit(check, port, f"bench-{at}", *case) for at, case in enumerate(CASES)]
+failures = [run.result() for run in runs if run.result()]
+sys.exit("\n".join(failures) or None)

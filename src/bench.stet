@@ -1,4 +1,4 @@
-// One optical table. Its rules are given the time, and use no ports.
+// One student's instrument. Its rules are given the time, and use no ports.
 import ./channel { Both, Channel }
 import ./correlator { Window }
 import ./count { Count, Delay, Length, Seed, Settings }
@@ -297,7 +297,7 @@ pub fn Bench.start_count(edit self, length: Length, now: MonotonicTime) -> Size 
     fail CountError.running(count.number)
   }
 
-  number = @latest_number() + 1
+  number = @latest_count_number() + 1
   if @latest_count.take() is some(finished) {
     var earlier = @earlier_counts.value + [Frozen.of(finished)]
     if earlier.size == max_counts { earlier.remove(0) }
@@ -361,11 +361,14 @@ pub fn Bench.finished_count(self, number: Int, now: MonotonicTime) -> Count fail
 }
 
 // Returns 0 before the first count.
-pub fn Bench.latest_number(self) -> Size { @latest_count?.number else 0 }
+pub fn Bench.latest_count_number(self) -> Size { @latest_count?.number else 0 }
 
-pub fn Bench.has_discarded(self, number: Size) -> Bool { number <= @latest_number() - max_counts }
+pub fn Bench.has_discarded(self, number: Size) -> Bool {
+  number <= @latest_count_number() - max_counts
+}
 
-pub fn Bench.moves_end(self) -> MonotonicTime {
+// Returns when the later of the two polarizers comes to rest.
+pub fn Bench.last_arrival(self) -> MonotonicTime {
   max(@optics.arms.a.polarizer.arrives(), @optics.arms.b.polarizer.arrives())
 }
 
@@ -375,5 +378,5 @@ pub fn Bench.busy_until(self) -> MonotonicTime {
     if @kept_count(number) is some(count) { count.ends() <= result }
   }
 
-  if @latest_count is some(count) { max(@moves_end(), count.ends()) } else { @moves_end() }
+  if @latest_count is some(count) { max(@last_arrival(), count.ends()) } else { @last_arrival() }
 }

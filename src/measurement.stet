@@ -10,10 +10,10 @@ import ./photons { PhotonStream }
 pub data Measurement { count: Count, correlator: Correlator }
 
 // All that a table needs of a measurement.
-pub data Totals { count: Count, singles: Both<Size>, pairs: Size }
+pub data Row { count: Count, singles: Both<Size>, pairs: Size }
 
-pub fn Measurement.totals(self) -> Totals {
-  Totals { count: @count, singles: @correlator.singles, pairs: @correlator.pair_count }
+pub fn Measurement.row(self) -> Row {
+  Row { count: @count, singles: @correlator.singles, pairs: @correlator.pair_count }
 }
 
 pub fn measure(count: Count) -> Measurement {

@@ -166,18 +166,18 @@ test "a pair isn't lost when the most jitter puts its detection before its slice
   expect measure_after(adjustments, 0.011).correlator.first_pairs.has(Both { a, b: a - 200 })
 }
 
-// A plain version of a count, written from README.md and NOTES.md. It steps the table a millisecond
-// at a time, keeps every detection, and searches for each one's partner. It shares only the photon
-// generator with the real one, so the two agree exactly.
+// A plain version of a count, written from README.md and NOTES.md. It steps the optics a
+// millisecond at a time, keeps every detection, and searches for each one's partner. It shares only
+// the photon generator with the real one, so the two agree exactly.
 type PlainArm { hundredths: Int = 0, target: Int = 0, light: Int = 0, is_tripped: Bool = false }
 
-type PlainTable { source: Int, arms: Both<PlainArm> = Both { a: PlainArm {}, b: PlainArm {} } }
+type PlainOptics { source: Int, arms: Both<PlainArm> = Both { a: PlainArm {}, b: PlainArm {} } }
 
-fn PlainTable.is_too_bright(self, channel: Channel) -> Bool {
+fn PlainOptics.is_too_bright(self, channel: Channel) -> Bool {
   F64(@source) / 2.0 + F64(@arms.at(channel).light) > 1e6
 }
 
-fn PlainTable.adjust(edit self, adjustment: Adjustment) {
+fn PlainOptics.adjust(edit self, adjustment: Adjustment) {
   match adjustment {
     :rotate(channel, angle) => @arms.at(channel).target = angle.units
     :source(rate) => @source = rate
@@ -198,7 +198,7 @@ fn PlainTable.adjust(edit self, adjustment: Adjustment) {
   }
 }
 
-fn PlainTable.pass_a_millisecond(edit self) {
+fn PlainOptics.pass_a_millisecond(edit self) {
   for channel in Channel.all {
     edit arm = @arms.at(channel)
     arm.hundredths += (arm.target - arm.hundredths).clamp(-5, 5)
@@ -206,7 +206,7 @@ fn PlainTable.pass_a_millisecond(edit self) {
 }
 
 // Returns the rates of optics that have been at rest in this state for a long time.
-fn PlainTable.rates(self) -> Rates {
+fn PlainOptics.rates(self) -> Rates {
   now = Clock.monotonic()
   var optics = Optics()
   optics.set_pair_rate(@source)
@@ -265,7 +265,7 @@ test "a count agrees with a plain version, whatever changes during it" (
   settings: Settings,
 ) {
   start = Clock.monotonic()
-  var bench = Bench(), plain = PlainTable { source: 100_000 }
+  var bench = Bench(), plain = PlainOptics { source: 100_000 }
   setup: List<Adjustment> = [
     :source(100_000),
     :seed(settings.seed),

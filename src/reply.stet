@@ -6,7 +6,7 @@ import ./command { ParseError, Verb }
 import ./count { Count, Settings }
 import ./detector { Nanoseconds }
 import ./histogram { Axis, Histogram }
-import ./measurement { Measurement, Totals }
+import ./measurement { Measurement, Row }
 import ./optics { Light, StillTooBright }
 import ./scan { Scan }
 import ./station { ScanError, Station }
@@ -16,7 +16,7 @@ pub fn status(name: Str, station: Station) -> Text {
   now = station.now
   is_counting = bench.latest_count is some(count) and count.is_running(now)
   var line = "ok bench={name}"
-  line += " count={bench.latest_number()} counting={yes_or_no(is_counting)}"
+  line += " count={bench.latest_count_number()} counting={yes_or_no(is_counting)}"
   line += " seed={bench.settings.seed} source={bench.optics.pair_rate} window={bench.settings.window}"
   for channel in Channel.all {
     arm = bench.optics.arms.at(channel)
@@ -27,11 +27,11 @@ pub fn status(name: Str, station: Station) -> Text {
     line += " tripped_{channel}={yes_or_no(arm.is_tripped)}"
   }
 
-  line += " scan={station.latest_number()} scanning={yes_or_no(station.is_scanning())}"
+  line += " scan={station.latest_scan_number()} scanning={yes_or_no(station.is_scanning())}"
   line
 }
 
-pub fn totals(measurement: Measurement) -> Text {
+pub fn count_result(measurement: Measurement) -> Text {
   claim starts_with_marks(result, measurement.count)
   claim ends_with_light_and_seed(result, measurement.count.light, measurement.count.settings)
 
@@ -104,7 +104,7 @@ fn light_and_seed(light: Light, settings: Settings) -> Text {
     + " seed={settings.seed} place={settings.place()}"
 }
 
-pub fn scan_table(scan: Scan, rows: [Totals]) -> Text {
+pub fn scan_table(scan: Scan, rows: [Row]) -> Text {
   claim starts_with_state(result, scan)
   claim ends_with_setup(result, scan)
 
@@ -145,7 +145,7 @@ spec fn ends_with_setup(line: Str, scan: Scan) -> Bool {
   )
 }
 
-fn column(name: Str, rows: [Totals], cell: fn(Totals) -> Text) -> Text {
+fn column(name: Str, rows: [Row], cell: fn(Row) -> Text) -> Text {
   " {name}={rows.map(cell).join(",")}"
 }
 

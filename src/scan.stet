@@ -23,15 +23,16 @@ pub type Scan {
   pub readonly first_count: Size,
 
   // How many points' counts have started and finished. They're equal while the polarizers turn.
-  pub readonly started: Size = 0,
-  pub readonly finished: Size = 0,
+  pub readonly points_started: Size = 0,
+  pub readonly points_finished: Size = 0,
 
   // When its latest move of each polarizer is due to end, which may be after a stop.
-  pub readonly moves_end: Both<MonotonicTime>,
+  pub readonly arrivals: Both<MonotonicTime>,
 }
   // It's done exactly when no point is missing.
-  claim @first_count >= 1 and @finished <= @started <= min(@finished + 1, @plan.points.size)
-  claim (@state == :done) == (@finished == @plan.points.size)
+  claim @first_count >= 1
+    and @points_finished <= @points_started <= min(@points_finished + 1, @plan.points.size)
+  claim (@state == :done) == (@points_finished == @plan.points.size)
 
   // It keeps what it was accepted with.
   claim every method {
@@ -66,8 +67,8 @@ pub spec fn Scan.is_point(self, at: Int, count: Count) -> Bool {
 
 // Each finished point has its count, until the bench discards that.
 pub spec fn Scan.is_on_record(self, bench: Bench, now: MonotonicTime) -> Bool {
-  @first_count + @started <= bench.latest_number() + 1 and every number: Size {
-    if @first_count <= number < @first_count + @finished
+  @first_count + @points_started <= bench.latest_count_number() + 1 and every number: Size {
+    if @first_count <= number < @first_count + @points_finished
         and bench.kept_count(number) is some(count) {
       @is_point(number - @first_count, count) and count.ends() <= now
     }
@@ -77,17 +78,17 @@ pub spec fn Scan.is_on_record(self, bench: Bench, now: MonotonicTime) -> Bool {
 // Nobody else has turned the bench, changed its settings or counted at it, and either its light is
 // still steady and its detectors are on, or the scan is marked.
 pub spec fn Scan.has_charge_of(self, bench: Bench) -> Bool {
-  @finished < @plan.points.size
-    and bench.latest_number() + 1 == @first_count + @started
-    and bench.optics.arms.a.polarizer.target == @plan.points[@finished].a
-    and bench.optics.arms.b.polarizer.target == @plan.points[@finished].b
-    and @has_settings_for(@started, bench.settings)
+  @points_finished < @plan.points.size
+    and bench.latest_count_number() + 1 == @first_count + @points_started
+    and bench.optics.arms.a.polarizer.target == @plan.points[@points_finished].a
+    and bench.optics.arms.b.polarizer.target == @plan.points[@points_finished].b
+    and @has_settings_for(@points_started, bench.settings)
     and (@saw_trip or not is_any_tripped(bench.optics))
     and (@saw_light_change or bench.optics.light() == @light)
-    and (@started == @finished
+    and (@points_started == @points_finished
       or (bench.latest_count is some(count)
-        and @is_point(@finished, count)
-        and bench.moves_end() <= count.started))
+        and @is_point(@points_finished, count)
+        and bench.last_arrival() <= count.started))
 }
 
 pub spec fn Scan.agrees_with(self, bench: Bench, now: MonotonicTime) -> Bool {
@@ -103,7 +104,7 @@ pub spec fn Scan.continues(self, earlier: Scan) -> Bool {
     and @settings == earlier.settings
     and @saw_trip == earlier.saw_trip
     and @saw_light_change == earlier.saw_light_change
-    and @finished >= earlier.finished
+    and @points_finished >= earlier.points_finished
 }
 
 // The bench has gone on from `before` without a change to its light, its detectors, its settings or
@@ -115,9 +116,9 @@ pub spec fn only_turned_and_counted(before: Bench, after: Bench, now: MonotonicT
     and after.settings.seed == before.settings.seed
     and after.settings.window == before.settings.window
     and after.settings.delays == before.settings.delays
-    and after.latest_number() >= before.latest_number()
+    and after.latest_count_number() >= before.latest_count_number()
     and after.settings.counts_since_seed - before.settings.counts_since_seed
-      == after.latest_number() - before.latest_number()
+      == after.latest_count_number() - before.latest_count_number()
     and keeps_finished_counts(before, after, now)
 }
 
@@ -135,8 +136,8 @@ pub fn Scan.start(number: Size, plan: Plan, edit bench: Bench, now: MonotonicTim
     plan: Frozen.of(plan),
     settings: bench.settings,
     light: bench.optics.light(),
-    first_count: bench.latest_number() + 1,
-    moves_end: Both { a: now, b: now },
+    first_count: bench.latest_count_number() + 1,
+    arrivals: Both { a: now, b: now },
   }
 
   scan.observe(bench.optics)
@@ -182,12 +183,12 @@ fn Scan.take_step(edit self, edit bench: Bench, now: ProofOnly<MonotonicTime>) {
   claim only_turned_and_counted(old bench, bench, now)
 
   due = bench.busy_until()
-  if @started == @finished {
+  if @points_started == @points_finished {
     _ = bench.start_count(@plan.length, due) catch _ { panic("the last count has ended") }
-    @started += 1
+    @points_started += 1
   } else {
-    @finished += 1
-    if @finished == @plan.points.size {
+    @points_finished += 1
+    if @points_finished == @plan.points.size {
       @state = :done
     } else {
       @turn_to_next_point(edit bench, due)
@@ -198,7 +199,7 @@ fn Scan.take_step(edit self, edit bench: Bench, now: ProofOnly<MonotonicTime>) {
 fn Scan.turn_to_next_point(edit self, edit bench: Bench, now: MonotonicTime) {
   proved require @is_running()
 
-  point = @plan.points[@finished]
+  point = @plan.points[@points_finished]
   {
     bench.adjust(:rotate(:a, point.a), now)
     bench.adjust(:rotate(:b, point.b), now)
@@ -206,7 +207,7 @@ fn Scan.turn_to_next_point(edit self, edit bench: Bench, now: MonotonicTime) {
     panic("only a restart can be refused")
   }
 
-  @moves_end = bench.optics.arrivals()
+  @arrivals = bench.optics.arrivals()
 }
 
 pub fn Scan.stop(edit self) {

@@ -18,18 +18,19 @@ pub const main_bench: BenchName = "main"
 
 pub shared port Shared = SharedState<Lab>
 
-data Place { station: Station, last_used: MonotonicTime }
+// One of the lab's benches, and when a caller last used it.
+data Slot { station: Station, last_used: MonotonicTime }
 
-pub type Lab { places: Table<Text, Place> = Table() }
-  claim @places.size() <= max_benches
+pub type Lab { slots: Table<Text, Slot> = Table() }
+  claim @slots.size() <= max_benches
 
 pub data LabFull {}
 
-fn Lab.visit_tables(edit self, edit visitor: Visitor) { @places.visit(edit visitor) }
+fn Lab.visit_tables(edit self, edit visitor: Visitor) { @slots.visit(edit visitor) }
 
 fn Lab.new() -> Lab {
   var lab = Lab {}
-  lab.places.put(main_bench, Place { station: Station(), last_used: MonotonicTime.distant_past() })
+  lab.slots.put(main_bench, Slot { station: Station(), last_used: MonotonicTime.distant_past() })
   lab
 }
 
@@ -45,20 +46,20 @@ pub fn Lab.use_bench<R, E>(
   // No other bench is changed, and one can only be cleared away for a new name in a full lab.
   claim every other: Text {
     if other != name {
-      @places.get(other) == (old @places).get(other)
-        or (not @places.has(other) and not (old @places).has(name) and (old @places).size() == 1000)
+      @slots.get(other) == (old @slots).get(other)
+        or (not @slots.has(other) and not (old @slots).has(name) and (old @slots).size() == 1000)
     }
   }
 
-  if not @places.has(name) { @make_room(now) }
-  edit place = @places.get_or_insert(name, Place { station: Station(), last_used: now })
-  place.last_used = now
-  place.station.catch_up(now)
-  action(edit place.station)
+  if not @slots.has(name) { @make_room(now) }
+  edit slot = @slots.get_or_insert(name, Slot { station: Station(), last_used: now })
+  slot.last_used = now
+  slot.station.catch_up(now)
+  action(edit slot.station)
 }
 
 fn Lab.make_room(edit self, now: MonotonicTime) fails LabFull {
-  if @places.size() < max_benches { return }
-  @places.retain((name, place) => name == main_bench or now - place.last_used < reserved_for)
-  if @places.size() >= max_benches { fail LabFull {} }
+  if @slots.size() < max_benches { return }
+  @slots.retain((name, slot) => name == main_bench or now - slot.last_used < reserved_for)
+  if @slots.size() >= max_benches { fail LabFull {} }
 }

@@ -46,7 +46,7 @@ pub type Station {
 spec fn keeps_ended_scans(before: Station, after: Station) -> Bool {
   every number: Int {
     if before.recent_scan(number) is some(scan) and scan.state != :running {
-      after.recent_scan(number) == scan or after.latest_number() >= number + 10
+      after.recent_scan(number) == scan or after.latest_scan_number() >= number + 10
     }
   }
 }
@@ -93,14 +93,14 @@ pub fn Station.catch_up(edit self, now: MonotonicTime) {
 pub fn Station.is_scanning(self) -> Bool { @latest_scan is some(scan) and scan.is_running() }
 
 // Returns 0 before the first scan.
-pub fn Station.latest_number(self) -> Size { @latest_scan?.number else 0 }
+pub fn Station.latest_scan_number(self) -> Size { @latest_scan?.number else 0 }
 
 pub spec fn Station.is_busy(self) -> Bool {
   @is_scanning() or (@bench.latest_count is some(count) and count.is_running(@now))
 }
 
 fn Station.refuse_if_scanning(self) fails ScanError {
-  if @is_scanning() { fail ScanError.scanning(@latest_number()) }
+  if @is_scanning() { fail ScanError.scanning(@latest_scan_number()) }
 }
 
 table is_allowed_in_a_scan(adjustment: Adjustment) -> Bool {
@@ -156,7 +156,7 @@ pub fn Station.start_scan(edit self, plan: Plan) -> Size fails ScanError | Count
   claim if succeeds {
     @latest_scan is some(scan)
       and scan.number == result
-      and result == (old self).latest_number() + 1
+      and result == (old self).latest_scan_number() + 1
       and scan.plan.value == plan
       and scan.settings == old @bench.settings
       and scan.light == (old @bench).optics.light()
@@ -169,7 +169,7 @@ pub fn Station.start_scan(edit self, plan: Plan) -> Size fails ScanError | Count
     fail CountError.running(count.number)
   }
 
-  number = @latest_number() + 1
+  number = @latest_scan_number() + 1
   if @latest_scan is some(ended) {
     @earlier_scans = Frozen.of(@earlier_scans.last_items(max_scans - 2) + [ended])
   }
@@ -185,11 +185,11 @@ pub fn Station.stop(edit self) {
 
   // Moves carry on, nothing more is used up, and the scan keeps its finished points and its marks.
   claim @bench.optics == old @bench.optics and @bench.settings == old @bench.settings
-  claim @bench.latest_number() == (old @bench).latest_number()
+  claim @bench.latest_count_number() == (old @bench).latest_count_number()
   claim if old @latest_scan is some(was) and was.is_running() {
     @latest_scan is some(scan)
       and scan.state == :stopped
-      and scan.finished == was.finished
+      and scan.points_finished == was.points_finished
       and scan.continues(was)
   }
 
@@ -199,7 +199,8 @@ pub fn Station.stop(edit self) {
 
 // Returns one of the latest 10 scans, even if it has been dropped because a count was discarded.
 pub fn Station.recent_scan(self, number: Int) -> Scan? {
-  claim (result is not none) == (max(@latest_number() - 10, 0) < number <= @latest_number())
+  claim (result is not none)
+    == (max(@latest_scan_number() - 10, 0) < number <= @latest_scan_number())
   claim if result is some(scan) { scan.number == number }
 
   latest = try @latest_scan
@@ -210,12 +211,12 @@ pub fn Station.recent_scan(self, number: Int) -> Scan? {
 pub fn Station.table_of(self, number: Int) -> ScanTable fails ScanError {
   claim succeeds
     == (@recent_scan(number) is some(scan)
-      and (scan.started == 0 or @bench.kept_count(scan.first_count) is not none))
+      and (scan.points_started == 0 or @bench.kept_count(scan.first_count) is not none))
 
   // It has the finished points in order, each with the count that `result` reads.
   claim if succeeds {
     result.scan == @recent_scan(number)
-      and result.counts.size == result.scan.finished
+      and result.counts.size == result.scan.points_finished
       and every at, count in result.counts {
         count == @bench.kept_count(result.scan.first_count + at) and result.scan.is_point(at, count)
       }
@@ -228,8 +229,11 @@ pub fn Station.table_of(self, number: Int) -> ScanTable fails ScanError {
   }
 
   scan = @recent_scan(number) else fail ScanError.no_such_scan
-  if scan.started > 0 and @bench.has_discarded(scan.first_count) { fail ScanError.no_such_scan }
-  counts = List.filled_by(scan.finished, at => {
+  if scan.points_started > 0 and @bench.has_discarded(scan.first_count) {
+    fail ScanError.no_such_scan
+  }
+
+  counts = List.filled_by(scan.points_finished, at => {
     @bench.finished_count(scan.first_count + at, @now) catch _ { panic("its counts are kept") }
   })
 

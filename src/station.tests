@@ -49,7 +49,7 @@ test "a stop keeps exactly the points that have finished" {
   station.stop()
   ScanTable { scan, counts } = station.table_at(1, start + 1h)
   expect scan.state.name == state and counts.size == listed
-  expect station.bench.latest_number() == counts_used
+  expect station.bench.latest_count_number() == counts_used
   expect station.bench.settings.counts_since_seed == counts_used
 }
 

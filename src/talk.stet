@@ -7,7 +7,7 @@ import server/listener
 import ./bench { CountError }
 import ./command { Command }
 import ./count { Count }
-import ./measurement { Measurement, Totals }
+import ./measurement { Measurement, Row }
 import ./optics { StillTooBright }
 import ./reply
 import ./state { BenchName, Lab, LabFull, Shared, main_bench }
@@ -33,7 +33,7 @@ pub const options: listener.Options = listener.Options {
 type Session {
   bench_name: BenchName = main_bench,
   last_measured: Measurement? = none,
-  last_rows: List<Totals> = [],
+  last_rows: List<Row> = [],
 }
 
 pub fn handle_connection(edit connection: listener.Connection) {
@@ -97,7 +97,7 @@ fn Session.run(edit self, edit connection: listener.Connection, request: Command
       sleep_through(wait, @bench_name)
       "ok"
     }
-    :result(number) => reply.totals(@measure(edit connection, number))
+    :result(number) => reply.count_result(@measure(edit connection, number))
     :pairs(number) => reply.first_pairs(@measure(edit connection, number))
     :histogram(number, axis) => reply.delay_histogram(@measure(edit connection, number), axis)
     :scan(plan) => {
@@ -128,7 +128,7 @@ fn Session.measure(edit self, edit connection: listener.Connection, number: Int)
   fresh
 }
 
-// Makes `last_rows` the totals of these counts. The rows that it already has are kept, so a script
+// Makes `last_rows` the rows of these counts. The ones that it already has are kept, so a script
 // that follows a running scan has each point worked out once.
 fn Session.measure_rows(edit self, edit connection: listener.Connection, counts: [Count]) {
   for at, count in counts {
@@ -136,7 +136,7 @@ fn Session.measure_rows(edit self, edit connection: listener.Connection, counts:
     @last_rows.truncate(at)
 
     // Each count is a job of its own, so that other callers' jobs get a turn in between.
-    @last_rows.push(work_out(edit connection, count).totals())
+    @last_rows.push(work_out(edit connection, count).row())
   }
 
   @last_rows.truncate(counts.size)

@@ -5,7 +5,7 @@ import ./station { Station }
 
 // A count or a scan can be stopped early, so it's known by its number and not by its end.
 pub type Wait {
-  moves_end: Both<MonotonicTime>,
+  arrivals: Both<MonotonicTime>,
   count_number: Size,
   scan_number: Size?,
 
@@ -15,9 +15,9 @@ pub type Wait {
 
 pub fn Wait.new(station: Station) -> Wait {
   Wait {
-    moves_end: station.bench.optics.arrivals(),
-    count_number: station.bench.latest_number(),
-    scan_number: if station.is_scanning() { station.latest_number() } else { none },
+    arrivals: station.bench.optics.arrivals(),
+    count_number: station.bench.latest_count_number(),
+    scan_number: if station.is_scanning() { station.latest_scan_number() } else { none },
   }
 }
 
@@ -34,12 +34,14 @@ pub fn Wait.remainder(self, station: Station) -> (Wait, Duration)? {
     result is not none or not count.is_running(station.now)
   }
 
-  claim if station.is_scanning() and @scan_number == station.latest_number() { result is not none }
+  claim if station.is_scanning() and @scan_number == station.latest_scan_number() {
+    result is not none
+  }
 
-  var moves_end = @moves_end
+  var due = @arrivals
   if @scan_number is some(number) and station.recent_scan(number) is some(scan) {
     if scan.is_running() { return (self, station.bench.busy_until() - station.now) }
-    moves_end = scan.moves_end
+    due = scan.arrivals
   }
 
   var until = station.now
@@ -52,7 +54,7 @@ pub fn Wait.remainder(self, station: Station) -> (Wait, Duration)? {
     polarizer = station.bench.optics.arms.at(channel).polarizer
     if not polarizer.is_moving(station.now) { has_rested.at(channel) = true }
     if not has_rested.at(channel) {
-      until = max(until, min(moves_end.at(channel), polarizer.arrives()))
+      until = max(until, min(due.at(channel), polarizer.arrives()))
     }
   }
 

@@ -36,7 +36,7 @@ fn arrivals(station: Station) -> List<MonotonicTime> {
 }
 
 fn Watcher.is_done(edit self, station: Station) -> Bool {
-  if station.is_scanning() and station.latest_number() == @scan {
+  if station.is_scanning() and station.latest_scan_number() == @scan {
     @due = arrivals(station)
     return false
   }
@@ -62,8 +62,8 @@ test "a wait is over just when its own work is, whatever others do meanwhile" (
 
   var wait = Wait(station)
   var watcher = Watcher {
-    count: station.bench.latest_number(),
-    scan: station.latest_number(),
+    count: station.bench.latest_count_number(),
+    scan: station.latest_scan_number(),
     due: arrivals(station),
   }
 

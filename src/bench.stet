@@ -293,10 +293,7 @@ pub fn Bench.start_count(edit self, length: Length, now: MonotonicTime) -> Size 
       and @settings == Settings { ..old @settings, counts_since_seed: @settings.counts_since_seed }
   }
 
-  if @latest_count is some(count) and count.is_running(now) {
-    fail CountError.running(count.number)
-  }
-
+  @refuse_if_counting(now)
   number = @latest_count_number() + 1
   if @latest_count.take() is some(finished) {
     var earlier = @earlier_counts.value + [Frozen.of(finished)]
@@ -362,6 +359,19 @@ pub fn Bench.finished_count(self, number: Int, now: MonotonicTime) -> Count fail
 
 // Returns 0 before the first count.
 pub fn Bench.latest_count_number(self) -> Size { @latest_count?.number else 0 }
+
+// Returns none if no count is running.
+pub fn Bench.running_count_number(self, now: MonotonicTime) -> Size? {
+  if @latest_count is some(count) and count.is_running(now) { count.number } else { none }
+}
+
+pub fn Bench.is_counting(self, now: MonotonicTime) -> Bool {
+  @running_count_number(now) is not none
+}
+
+pub fn Bench.refuse_if_counting(self, now: MonotonicTime) fails CountError {
+  if @running_count_number(now) is some(number) { fail CountError.running(number) }
+}
 
 pub fn Bench.has_discarded(self, number: Size) -> Bool {
   number <= @latest_count_number() - max_counts

@@ -14,9 +14,8 @@ import ./station { ScanError, Station }
 pub fn status(name: Str, station: Station) -> Text {
   bench = station.bench
   now = station.now
-  is_counting = bench.latest_count is some(count) and count.is_running(now)
   var line = "ok bench={name}"
-  line += " count={bench.latest_count_number()} counting={yes_or_no(is_counting)}"
+  line += " count={bench.latest_count_number()} counting={yes_or_no(bench.is_counting(now))}"
   line += " seed={bench.settings.seed} source={bench.optics.pair_rate} window={bench.settings.window}"
   for channel in Channel.all {
     arm = bench.optics.arms.at(channel)

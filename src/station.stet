@@ -90,17 +90,22 @@ pub fn Station.catch_up(edit self, now: MonotonicTime) {
   if edit @latest_scan is some(scan) { scan.catch_up(edit @bench, now) }
 }
 
-pub fn Station.is_scanning(self) -> Bool { @latest_scan is some(scan) and scan.is_running() }
-
 // Returns 0 before the first scan.
 pub fn Station.latest_scan_number(self) -> Size { @latest_scan?.number else 0 }
+
+// Returns none if no scan is running.
+pub fn Station.running_scan_number(self) -> Size? {
+  if @is_scanning() { @latest_scan_number() } else { none }
+}
+
+pub fn Station.is_scanning(self) -> Bool { @latest_scan is some(scan) and scan.is_running() }
 
 pub spec fn Station.is_busy(self) -> Bool {
   @is_scanning() or (@bench.latest_count is some(count) and count.is_running(@now))
 }
 
 fn Station.refuse_if_scanning(self) fails ScanError {
-  if @is_scanning() { fail ScanError.scanning(@latest_scan_number()) }
+  if @running_scan_number() is some(number) { fail ScanError.scanning(number) }
 }
 
 table is_allowed_in_a_scan(adjustment: Adjustment) -> Bool {
@@ -165,9 +170,7 @@ pub fn Station.start_scan(edit self, plan: Plan) -> Size fails ScanError | Count
   }
 
   @refuse_if_scanning()
-  if @bench.latest_count is some(count) and count.is_running(@now) {
-    fail CountError.running(count.number)
-  }
+  @bench.refuse_if_counting(@now)
 
   number = @latest_scan_number() + 1
   if @latest_scan is some(ended) {

@@ -17,7 +17,7 @@ pub fn Wait.new(station: Station) -> Wait {
   Wait {
     arrivals: station.bench.optics.arrivals(),
     count_number: station.bench.latest_count_number(),
-    scan_number: if station.is_scanning() { station.latest_scan_number() } else { none },
+    scan_number: station.running_scan_number(),
   }
 }
 

@@ -16,6 +16,11 @@ import ./waiting { Wait }
 
 const max_line_size = 256
 
+// Neither a shutdown nor another caller's command interrupts a sleep, so a `wait` looks at its
+// bench at least this often. NOTES.md promises a reply within half a second of the bench coming to
+// rest, and this leaves half of that for waking late.
+const max_sleep = 250ms
+
 pub const options: listener.Options = listener.Options {
   // A student at a prompt stops to think, even within a line, but gives way if the server is full.
   idle_timeout: 30m,
@@ -147,14 +152,15 @@ fn work_out(edit connection: listener.Connection, count: Count) -> Measurement {
   cores.compute(() => measurement.measure(count)) else fail listener.EndReason.aborted
 }
 
-// Sleeps in short steps, because neither a shutdown nor another caller's command interrupts a
-// sleep.
-fn sleep_through(whole: Wait, name: BenchName) fails listener.EndReason | LabFull {
-  var wait = whole
-  while at_bench(name, station => wait.remainder(station)) is some((rest, time_left)) {
-    wait = rest
+fn sleep_through(new_wait: Wait, name: BenchName) fails listener.EndReason | LabFull {
+  var wait = new_wait
+  loop {
+    (time_left, updated) =
+      at_bench(name, station => (wait.time_left(station), wait.with_rests_noted(station)))
+    time = time_left else return
+    wait = updated
     if listener.is_draining() { fail listener.EndReason.draining }
-    if tasks.sleep(min(time_left, 250ms)) is not :woke { fail listener.EndReason.aborted }
+    if tasks.sleep(min(time, max_sleep)) is not :woke { fail listener.EndReason.aborted }
   }
 }
 

@@ -71,9 +71,9 @@ test "a wait is over just when its own work is, whatever others do meanwhile" (
   ticks = others.flat_map(((pause, step)) => List<Step?>.filled(pause, none) + [some(step)])
   for step in ticks + List<Step?>.filled(40, none) {
     is_done = watcher.is_done(station)
-    remainder = wait.remainder(station)
-    expect (remainder is none) == is_done
-    wait = (remainder else return).0
+    expect (wait.time_left(station) is none) == is_done
+    if is_done { return }
+    wait = wait.with_rests_noted(station)
     if step is some(command) {
       station.attempt(command)
     } else {

@@ -31,7 +31,7 @@ pub type Bench {
 
   // Until a count ends, either the light is still what it started with, or the count is marked.
   claim if @latest_count is some(count) and @last_adjusted < count.ends() {
-    count.saw_light_change or is_lit_by(@optics, count.light)
+    count.saw_light_change or @optics.light == count.light
   }
 
   // The marks are true of the optics that a count's numbers are worked out from.
@@ -63,24 +63,18 @@ spec fn has_true_marks(count: Count) -> Bool {
     every channel: Channel {
       arm = count.optics_at(ms).arms.at(channel)
       (count.saw_trip or not arm.is_tripped)
-        and (count.saw_light_change or is_lit_by(count.optics_at(ms), count.light))
+        and (count.saw_light_change or count.optics_at(ms).light == count.light)
         and (count.saw_motion
           or arm.polarizer.angle_at(count.time_at(ms)) == count.angles.at(channel))
     }
   }
 }
 
-spec fn is_lit_by(optics: Optics, light: Light) -> Bool {
-  optics.pair_rate == light.source
-    and optics.arms.a.stray_light == light.stray.a
-    and optics.arms.b.stray_light == light.stray.b
-}
-
 pub spec fn sets_another_rate(adjustment: Adjustment, optics: Optics) -> Bool {
   match adjustment {
-    :source(rate) => rate != optics.pair_rate
-    :light(channel, rate) => rate != optics.arms.at(channel).stray_light
-    :reset => not is_lit_by(optics, Light { source: 20_000, stray: Both { a: 0, b: 0 } })
+    :source(rate) => rate != optics.light.source
+    :light(channel, rate) => rate != optics.light.stray.at(channel)
+    :reset => optics.light != Light { source: 20_000, stray: Both { a: 0, b: 0 } }
     else => false
   }
 }
@@ -142,25 +136,24 @@ pub fn Bench.adjust(edit self, adjustment: Adjustment, now: MonotonicTime) fails
   require now >= @latest_change()
 
   // The light is always what a caller last set it to.
-  claim @optics.pair_rate == match adjustment {
+  claim @optics.light.source == match adjustment {
     :source(rate) => rate
     :reset => 20_000
-    else => (old @optics).pair_rate
+    else => (old @optics).light.source
   }
 
   claim every channel: Channel {
-    @optics.arms.at(channel).stray_light == match adjustment {
+    @optics.light.stray.at(channel) == match adjustment {
       :light(lit, rate) if lit == channel => rate
       :reset => 0
-      else => (old @optics).arms.at(channel).stray_light
+      else => (old @optics).light.stray.at(channel)
     }
   }
 
   // A detector that's on trips exactly when it gets too much light.
   claim every channel: Channel {
     if not (old @optics).arms.at(channel).is_tripped {
-      @optics.arms.at(channel).is_tripped
-        == has_too_much_light(@optics.pair_rate, @optics.arms.at(channel))
+      @optics.arms.at(channel).is_tripped == has_too_much_light(@optics.light, channel)
     }
   }
 
@@ -172,8 +165,7 @@ pub fn Bench.adjust(edit self, adjustment: Adjustment, now: MonotonicTime) fails
   }
 
   claim fails
-    == (adjustment is :restart(channel)
-      and has_too_much_light((old @optics).pair_rate, (old @optics).arms.at(channel)))
+    == (adjustment is :restart(channel) and has_too_much_light((old @optics).light, channel))
 
   // A polarizer only turns when it's told to, and then from where it is.
   claim every channel: Channel {
@@ -237,7 +229,7 @@ pub fn Bench.adjust(edit self, adjustment: Adjustment, now: MonotonicTime) fails
 
   match adjustment {
     :rotate(channel, target) => @optics.rotate(channel, target, now)
-    :source(rate) => @optics.set_pair_rate(rate)
+    :source(rate) => @optics.set_source(rate)
     :light(channel, rate) => @optics.set_stray_light(channel, rate)
     :restart(channel) => @optics.restart(channel)
     :delay(channel, delay) => @settings.delays.at(channel) = delay
@@ -280,7 +272,7 @@ pub fn Bench.start_count(edit self, length: Length, now: MonotonicTime) -> Size 
       and count.length == length
       and not count.is_stopped
       and count.settings == old @settings
-      and is_lit_by(@optics, count.light)
+      and @optics.light == count.light
       and every ms: Size { count.optics_at(ms) == @optics }
       and every channel: Channel {
         count.angles.at(channel) == @optics.arms.at(channel).polarizer.angle_at(now)

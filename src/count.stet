@@ -81,7 +81,7 @@ pub fn Count.new(
     length,
     settings,
     angles,
-    light: optics.light(),
+    light: optics.light,
     last_observed: now,
     phases,
   }
@@ -161,5 +161,5 @@ fn Count.mark_if_disturbed(edit self, optics: Optics, now: MonotonicTime) {
   b = optics.arms.b
   if a.polarizer.is_moving(now) or b.polarizer.is_moving(now) { @saw_motion = true }
   if a.is_tripped or b.is_tripped { @saw_trip = true }
-  if optics.light() != @light { @saw_light_change = true }
+  if optics.light != @light { @saw_light_change = true }
 }

@@ -209,7 +209,7 @@ fn PlainOptics.pass_a_millisecond(edit self) {
 fn PlainOptics.rates(self) -> Rates {
   now = Clock.monotonic()
   var optics = Optics()
-  optics.set_pair_rate(@source)
+  optics.set_source(@source)
   for channel in Channel.all {
     arm = @arms.at(channel)
     optics.rotate(channel, Angle.units(arm.hundredths), now)

@@ -9,18 +9,18 @@ pub type Rate = Int where 0 <= it <= 1_000_000_000
 // A detector trips when more photons than this reach it in a second.
 pub const max_load = 1_000_000
 
-const starting_pair_rate = 20_000
-
-// The path of one photon of each pair.
-pub data Arm { polarizer: Polarizer, stray_light: Rate = 0, is_tripped: Bool = false }
-
-// How much light there is, which `source` and `light` set.
+// How much light there is: the source's pairs, and the stray photons at each detector.
 pub data Light { source: Rate, stray: Both<Rate> }
 
-pub type Optics { pub readonly pair_rate: Rate, pub readonly arms: Both<Arm> }
+const starting_light = Light { source: 20_000, stray: Both { a: 0, b: 0 } }
+
+// The path of one photon of each pair.
+pub data Arm { polarizer: Polarizer, is_tripped: Bool = false }
+
+pub type Optics { pub readonly light: Light, pub readonly arms: Both<Arm> }
   // No detector is ever on under too much light.
   claim every channel: Channel {
-    if has_too_much_light(@pair_rate, @arms.at(channel)) { @arms.at(channel).is_tripped }
+    if has_too_much_light(@light, channel) { @arms.at(channel).is_tripped }
   }
 
   // A trip is latched, and only a restart clears it.
@@ -31,26 +31,18 @@ pub type Optics { pub readonly pair_rate: Rate, pub readonly arms: Both<Arm> }
   }
 
   // The light remains until it's set again. Neither a trip nor a restart dims it.
-  claim every method except [set_pair_rate, reset] { @pair_rate == old @pair_rate }
-  claim every method except [set_stray_light, reset] {
-    every channel: Channel {
-      @arms.at(channel).stray_light == (old @arms).at(channel).stray_light
-    }
-  }
+  claim every method except [set_source, reset] { @light.source == old @light.source }
+  claim every method except [set_stray_light, reset] { @light.stray == old @light.stray }
 
-pub spec fn has_too_much_light(pair_rate: Int, arm: Arm) -> Bool {
-  pair_rate + 2 * arm.stray_light > 2_000_000
+pub spec fn has_too_much_light(light: Light, channel: Channel) -> Bool {
+  light.source + 2 * light.stray.at(channel) > 2_000_000
 }
 
 pub data StillTooBright { channel: Channel }
 
 pub fn Optics.new() -> Optics {
   arm = Arm { polarizer: Polarizer() }
-  Optics { pair_rate: starting_pair_rate, arms: Both { a: arm, b: arm } }
-}
-
-pub fn Optics.light(self) -> Light {
-  Light { source: @pair_rate, stray: Both { a: @arms.a.stray_light, b: @arms.b.stray_light } }
+  Optics { light: starting_light, arms: Both { a: arm, b: arm } }
 }
 
 // Returns when each polarizer's latest move ends.
@@ -59,61 +51,52 @@ pub fn Optics.arrivals(self) -> Both<MonotonicTime> {
 }
 
 // Half of the source's photons pass a polarizer at any angle, since each one alone is unpolarized.
-fn Arm.is_overloaded(self, pair_rate: Rate) -> Bool {
-  pair_rate.ceil_div(2) + @stray_light > max_load
-}
-
-fn Arm.trip_if_overloaded(edit self, pair_rate: Rate) {
-  if @is_overloaded(pair_rate) { @is_tripped = true }
-}
-
-fn Arm.reset(edit self, now: MonotonicTime) {
-  @stray_light = 0
-  @polarizer.rotate(0, now)
+fn Light.overloads(self, channel: Channel) -> Bool {
+  @source.ceil_div(2) + @stray.at(channel) > max_load
 }
 
 pub fn Optics.rotate(edit self, channel: Channel, target: Angle, now: MonotonicTime) {
   @arms.at(channel).polarizer.rotate(target, now)
 }
 
-pub fn Optics.set_pair_rate(edit self, rate: Rate) {
+pub fn Optics.set_source(edit self, rate: Rate) {
   // A detector doesn't trip without cause.
   claim every channel: Channel {
     @arms.at(channel).is_tripped
-      == ((old @arms).at(channel).is_tripped or has_too_much_light(rate, @arms.at(channel)))
+      == ((old @arms).at(channel).is_tripped
+        or has_too_much_light(Light { ..@light, source: rate }, channel))
   }
 
-  @pair_rate = rate
-  @arms.a.trip_if_overloaded(rate)
-  @arms.b.trip_if_overloaded(rate)
+  @light.source = rate
+  if @light.overloads(:a) { @arms.a.is_tripped = true }
+  if @light.overloads(:b) { @arms.b.is_tripped = true }
 }
 
 pub fn Optics.set_stray_light(edit self, channel: Channel, rate: Rate) {
   claim every each: Channel {
     @arms.at(each).is_tripped
-      == ((old @arms).at(each).is_tripped or has_too_much_light(@pair_rate, @arms.at(each)))
+      == ((old @arms).at(each).is_tripped or has_too_much_light(@light, each))
   }
 
-  edit arm = @arms.at(channel)
-  arm.stray_light = rate
-  arm.trip_if_overloaded(@pair_rate)
+  @light.stray.at(channel) = rate
+  if @light.overloads(channel) { @arms.at(channel).is_tripped = true }
 }
 
 // Sets all of the light at once, since the new source with the old stray light could trip a
 // detector. One that's already off stays off.
 pub fn Optics.reset(edit self, now: MonotonicTime) {
-  @pair_rate = starting_pair_rate
-  @arms.a.reset(now)
-  @arms.b.reset(now)
+  @light = starting_light
+  @rotate(:a, 0, now)
+  @rotate(:b, 0, now)
 }
 
 pub fn Optics.restart(edit self, channel: Channel) fails StillTooBright {
-  claim fails == has_too_much_light(old @pair_rate, (old @arms).at(channel))
+  claim fails == has_too_much_light(old @light, channel)
   claim @arms.at(channel).is_tripped == fails
   claim every other: Channel {
     if other != channel { @arms.at(other) == (old @arms).at(other) }
   }
 
-  if @arms.at(channel).is_overloaded(@pair_rate) { fail StillTooBright { channel } }
+  if @light.overloads(channel) { fail StillTooBright { channel } }
   @arms.at(channel).is_tripped = false
 }

@@ -3,7 +3,7 @@ test "the source and the stray light add up to trip a detector, just past the li
   optics.set_stray_light(:b, 990_000)
   expect not optics.arms.b.is_tripped
 
-  optics.set_pair_rate(20_001)
+  optics.set_source(20_001)
   expect optics.arms.b.is_tripped and not optics.arms.a.is_tripped
 }
 

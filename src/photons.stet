@@ -28,7 +28,7 @@ pub fn rates_at(optics: Optics, time: MonotonicTime) -> Rates {
   degrees_apart = F64(a.polarizer.angle_at(time).units - b.polarizer.angle_at(time).units) / 100.0
   both_pass = (1.0 + visibility * (2.0 * degrees_apart.to_radians()).cos()) / 4.0
   both_noticed = efficiency(:a, a) * efficiency(:b, b)
-  both = F64(optics.pair_rate) * both_pass * both_noticed
+  both = F64(optics.light.source) * both_pass * both_noticed
   Rates { both, only_a: singles_rate(optics, :a) - both, only_b: singles_rate(optics, :b) - both }
 }
 
@@ -37,9 +37,8 @@ fn efficiency(channel: Channel, arm: Arm) -> F64 {
 }
 
 fn singles_rate(optics: Optics, channel: Channel) -> F64 {
-  arm = optics.arms.at(channel)
-  if arm.is_tripped { return 0.0 }
-  photons = F64(optics.pair_rate) / 2.0 + F64(arm.stray_light)
+  if optics.arms.at(channel).is_tripped { return 0.0 }
+  photons = F64(optics.light.source) / 2.0 + F64(optics.light.stray.at(channel))
   photons * hardware(channel).efficiency + hardware(channel).dark_rate
 }
 

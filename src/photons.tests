@@ -1,6 +1,6 @@
 test "under the most light, a channel's detections are in order and a dead time apart" {
   var optics = Optics()
-  optics.set_pair_rate(2_000_000)
+  optics.set_source(2_000_000)
   rates = rates_at(optics, Clock.monotonic())
   var stream = PhotonStream(random.new(7)), tags = Both { a: List<Int>(), b: List<Int>() }
 

@@ -16,13 +16,14 @@ pub fn status(name: Str, station: Station) -> Text {
   now = station.now
   var line = "ok bench={name}"
   line += " count={bench.latest_count_number()} counting={yes_or_no(bench.is_counting(now))}"
-  line += " seed={bench.settings.seed} source={bench.optics.pair_rate} window={bench.settings.window}"
+  line += " seed={bench.settings.seed} source={bench.optics.light.source}"
+  line += " window={bench.settings.window}"
   for channel in Channel.all {
     arm = bench.optics.arms.at(channel)
     line += " angle_{channel}={arm.polarizer.angle_at(now)}"
     line += " moving_{channel}={yes_or_no(arm.polarizer.is_moving(now))}"
     line += " delay_{channel}={bench.settings.delays.at(channel)}"
-    line += " light_{channel}={arm.stray_light}"
+    line += " light_{channel}={bench.optics.light.stray.at(channel)}"
     line += " tripped_{channel}={yes_or_no(arm.is_tripped)}"
   }
 

@@ -84,7 +84,7 @@ pub spec fn Scan.has_charge_of(self, bench: Bench) -> Bool {
     and bench.optics.arms.b.polarizer.target == @plan.points[@points_finished].b
     and @has_settings_for(@points_started, bench.settings)
     and (@saw_trip or not is_any_tripped(bench.optics))
-    and (@saw_light_change or bench.optics.light() == @light)
+    and (@saw_light_change or bench.optics.light == @light)
     and (@points_started == @points_finished
       or (bench.latest_count is some(count)
         and @is_point(@points_finished, count)
@@ -110,7 +110,7 @@ pub spec fn Scan.continues(self, earlier: Scan) -> Bool {
 // The bench has gone on from `before` without a change to its light, its detectors, its settings or
 // its finished counts. Each new count took one place in the seed's series.
 pub spec fn only_turned_and_counted(before: Bench, after: Bench, now: MonotonicTime) -> Bool {
-  after.optics.light() == before.optics.light()
+  after.optics.light == before.optics.light
     and after.optics.arms.a.is_tripped == before.optics.arms.a.is_tripped
     and after.optics.arms.b.is_tripped == before.optics.arms.b.is_tripped
     and after.settings.seed == before.settings.seed
@@ -127,7 +127,7 @@ pub fn Scan.start(number: Size, plan: Plan, edit bench: Bench, now: MonotonicTim
   proved require now < MonotonicTime.distant_future()
   claim result.number == number and result.plan.value == plan
   claim result.state != :stopped and (result.state != :running or now < bench.busy_until())
-  claim result.light == bench.optics.light() and result.settings == old bench.settings
+  claim result.light == bench.optics.light and result.settings == old bench.settings
   claim result.saw_trip == is_any_tripped(bench.optics) and not result.saw_light_change
   claim result.agrees_with(bench, now) and only_turned_and_counted(old bench, bench, now)
 
@@ -135,7 +135,7 @@ pub fn Scan.start(number: Size, plan: Plan, edit bench: Bench, now: MonotonicTim
     number,
     plan: Frozen.of(plan),
     settings: bench.settings,
-    light: bench.optics.light(),
+    light: bench.optics.light,
     first_count: bench.latest_count_number() + 1,
     arrivals: Both { a: now, b: now },
   }
@@ -154,7 +154,7 @@ pub fn Scan.is_valid(self) -> Bool { @state == :done and not (@saw_trip or @saw_
 pub fn Scan.observe(edit self, optics: Optics) {
   if not @is_running() { return }
   if optics.arms.a.is_tripped or optics.arms.b.is_tripped { @saw_trip = true }
-  if optics.light() != @light { @saw_light_change = true }
+  if optics.light != @light { @saw_light_change = true }
 }
 
 // Takes every step that's due by `now`.

@@ -55,7 +55,7 @@ spec fn keeps_ended_scans(before: Station, after: Station) -> Bool {
 spec fn is_set_as_new(bench: Bench, now: MonotonicTime) -> Bool {
   new = Bench()
   bench.settings == new.settings
-    and bench.optics.light() == new.optics.light()
+    and bench.optics.light == new.optics.light
     and every channel: Channel {
       polarizer = bench.optics.arms.at(channel).polarizer
       every time: MonotonicTime {
@@ -164,7 +164,7 @@ pub fn Station.start_scan(edit self, plan: Plan) -> Size fails ScanError | Count
       and result == (old self).latest_scan_number() + 1
       and scan.plan.value == plan
       and scan.settings == old @bench.settings
-      and scan.light == (old @bench).optics.light()
+      and scan.light == (old @bench).optics.light
       and scan.saw_trip == is_any_tripped(old @bench.optics)
       and not scan.saw_light_change
   }

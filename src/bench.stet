@@ -31,7 +31,7 @@ pub type Bench {
 
   // Until a count ends, either the light is still what it started with, or the count is marked.
   claim if @latest_count is some(count) and @last_adjusted < count.ends() {
-    count.saw_light_change or @optics.light == count.light
+    count.lighting.saw_change or @optics.light == count.lighting.at_start
   }
 
   // The marks are true of the optics that a count's numbers are worked out from.
@@ -62,8 +62,8 @@ spec fn has_true_marks(count: Count) -> Bool {
   every ms in 0..count.length.units by 10 {
     every channel: Channel {
       arm = count.optics_at(ms).arms.at(channel)
-      (count.saw_trip or not arm.is_tripped)
-        and (count.saw_light_change or count.optics_at(ms).light == count.light)
+      (count.lighting.saw_trip or not arm.is_tripped)
+        and (count.lighting.saw_change or count.optics_at(ms).light == count.lighting.at_start)
         and (count.saw_motion
           or arm.polarizer.angle_at(count.time_at(ms)) == count.angles.at(channel))
     }
@@ -197,7 +197,7 @@ pub fn Bench.adjust(edit self, adjustment: Adjustment, now: MonotonicTime) fails
       and count.length == was.length
       and count.settings == was.settings
       and count.angles == was.angles
-      and count.light == was.light
+      and count.lighting.at_start == was.lighting.at_start
       and count.is_stopped == was.is_stopped
   } else {
     @latest_count is none
@@ -222,9 +222,9 @@ pub fn Bench.adjust(edit self, adjustment: Adjustment, now: MonotonicTime) fails
     @latest_count is some(count)
       and count.number == was.number
       and count.saw_motion == (was.saw_motion or is_any_moving(@optics, now))
-      and count.saw_trip == (was.saw_trip or is_any_tripped(@optics))
-      and count.saw_light_change
-        == (was.saw_light_change or sets_another_rate(adjustment, old @optics))
+      and count.lighting.saw_trip == (was.lighting.saw_trip or is_any_tripped(@optics))
+      and count.lighting.saw_change
+        == (was.lighting.saw_change or sets_another_rate(adjustment, old @optics))
   }
 
   match adjustment {
@@ -257,8 +257,8 @@ pub fn Bench.start_count(edit self, length: Length, now: MonotonicTime) -> Size 
     @latest_count is some(count)
       and count.number == result
       and count.saw_motion == is_any_moving(@optics, now)
-      and count.saw_trip == is_any_tripped(@optics)
-      and not count.saw_light_change
+      and count.lighting.saw_trip == is_any_tripped(@optics)
+      and not count.lighting.saw_change
   }
 
   claim if fails { self == old self }
@@ -272,7 +272,7 @@ pub fn Bench.start_count(edit self, length: Length, now: MonotonicTime) -> Size 
       and count.length == length
       and not count.is_stopped
       and count.settings == old @settings
-      and @optics.light == count.light
+      and @optics.light == count.lighting.at_start
       and every ms: Size { count.optics_at(ms) == @optics }
       and every channel: Channel {
         count.angles.at(channel) == @optics.arms.at(channel).polarizer.angle_at(now)

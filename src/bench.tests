@@ -34,7 +34,7 @@ test "putting things back as they were doesn't make a count valid" {
   ]
   for at, step in steps { bench.adjust(step, start + 1s * at) }
   count = bench.count_number(number)
-  expect count.saw_motion and count.saw_trip and count.saw_light_change
+  expect count.saw_motion and count.lighting.saw_trip and count.lighting.saw_change
 }
 
 test "a count with a detector that is already off is invalid" {
@@ -43,7 +43,7 @@ test "a count with a detector that is already off is invalid" {
   bench.adjust(:light(:b, 1_000_000), now)
   bench.adjust(:light(:b, 0), now)
   number = bench.start_count(1, now)
-  expect bench.count_number(number).saw_trip
+  expect bench.count_number(number).lighting.saw_trip
 }
 
 test "a change of light marks a count from its first microsecond to its last, however brief" {
@@ -59,7 +59,7 @@ test "a change of light marks a count from its first microsecond to its last, ho
   bench.adjust(change, start + pause)
   bench.adjust(change_back, start + pause)
   count = bench.count_number(number)
-  expect count.saw_light_change == is_marked and count.is_valid() == not is_marked
+  expect count.lighting.saw_change == is_marked and count.is_valid() == not is_marked
 }
 
 test "a stop ends a count up to its last microsecond, and the next can start at once" {

@@ -2,7 +2,8 @@
 import ./channel { Both }
 import ./correlator { Window }
 import ./detector { Nanoseconds }
-import ./optics { Light, Optics }
+import ./lighting { Lighting }
+import ./optics { Optics }
 import ./polarizer { Angle }
 
 pub type Seconds = Decimal(3)
@@ -36,10 +37,8 @@ pub type Count {
   pub readonly length: Length,
   pub readonly settings: Settings,
   pub readonly angles: Both<Angle>,  // as they were at the start
-  pub readonly light: Light,         // as it was at the start
-  pub readonly saw_motion: Bool = false,
-  pub readonly saw_trip: Bool = false,
-  pub readonly saw_light_change: Bool = false,
+  pub readonly saw_motion: Bool,
+  pub readonly lighting: Lighting,
   pub readonly last_observed: MonotonicTime,
   pub readonly is_stopped: Bool = false,  // If so, it ended when it was last observed.
   phases: List<Phase>,
@@ -56,8 +55,8 @@ pub type Count {
   // An invalid count never becomes valid again.
   claim every method {
     (@saw_motion or not old @saw_motion)
-      and (@saw_trip or not old @saw_trip)
-      and (@saw_light_change or not old @saw_light_change)
+      and (@lighting.saw_trip or not old @lighting.saw_trip)
+      and (@lighting.saw_change or not old @lighting.saw_change)
   }
 
 pub fn Count.new(
@@ -75,19 +74,17 @@ pub fn Count.new(
   }
 
   phases: List<Phase> = [Phase { from_ms: 0, optics }]
-  var count = Count {
+  Count {
     number,
     started: now,
     length,
     settings,
     angles,
-    light: optics.light,
+    saw_motion: optics.is_moving(now),
+    lighting: Lighting(optics),
     last_observed: now,
     phases,
   }
-
-  count.mark_if_disturbed(optics, now)
-  count
 }
 
 pub fn Count.time_at(self, elapsed_ms: Int) -> MonotonicTime {
@@ -115,9 +112,9 @@ pub fn Count.is_running(self, now: MonotonicTime) -> Bool {
 }
 
 pub fn Count.is_valid(self) -> Bool {
-  claim result == (not @saw_motion and not @saw_trip and not @saw_light_change)
+  claim result == (not @saw_motion and not @lighting.saw_trip and not @lighting.saw_change)
 
-  not (@saw_motion or @saw_trip or @saw_light_change)
+  not (@saw_motion or @lighting.is_marked())
 }
 
 // Takes note of the optics as they are from `now` on.
@@ -135,7 +132,8 @@ pub fn Count.observe(edit self, optics: Optics, now: MonotonicTime) {
   claim if now >= (old self).ends() { self == old self }
 
   if not @is_running(now) { return }
-  @mark_if_disturbed(optics, now)
+  if optics.is_moving(now) { @saw_motion = true }
+  @lighting.observe(optics)
 
   @last_observed = now
   from_ms = @next_slice_ms(now)
@@ -154,12 +152,4 @@ pub fn Count.stop(edit self, now: MonotonicTime) {
 
 pub fn Count.optics_at(self, elapsed_ms: Size) -> Optics {
   @phases[@phases.partition_point(phase => phase.from_ms <= elapsed_ms) - 1].optics
-}
-
-fn Count.mark_if_disturbed(edit self, optics: Optics, now: MonotonicTime) {
-  a = optics.arms.a
-  b = optics.arms.b
-  if a.polarizer.is_moving(now) or b.polarizer.is_moving(now) { @saw_motion = true }
-  if a.is_tripped or b.is_tripped { @saw_trip = true }
-  if optics.light != @light { @saw_light_change = true }
 }

@@ -45,6 +45,10 @@ pub fn Optics.new() -> Optics {
   Optics { light: starting_light, arms: Both { a: arm, b: arm } }
 }
 
+pub fn Optics.is_moving(self, now: MonotonicTime) -> Bool {
+  @arms.a.polarizer.is_moving(now) or @arms.b.polarizer.is_moving(now)
+}
+
 // Returns when each polarizer's latest move ends.
 pub fn Optics.arrivals(self) -> Both<MonotonicTime> {
   Both { a: @arms.a.polarizer.arrives(), b: @arms.b.polarizer.arrives() }

@@ -33,7 +33,9 @@ pub fn status(name: Str, station: Station) -> Text {
 
 pub fn count_result(measurement: Measurement) -> Text {
   claim starts_with_marks(result, measurement.count)
-  claim ends_with_light_and_seed(result, measurement.count.light, measurement.count.settings)
+  claim ends_with_light_and_seed(
+    result, measurement.count.lighting.at_start, measurement.count.settings,
+  )
 
   Measurement { count, correlator } = measurement
   var line = heading(count)
@@ -41,7 +43,7 @@ pub fn count_result(measurement: Measurement) -> Text {
   line += delays_and_window(count.settings)
   line += " singles_a={correlator.singles.a} singles_b={correlator.singles.b}"
   line += " pairs={correlator.pair_count}"
-  line += light_and_seed(count.light, count.settings)
+  line += light_and_seed(count.lighting.at_start, count.settings)
   line
 }
 
@@ -67,7 +69,7 @@ pub fn delay_histogram(measurement: Measurement, axis: Axis) -> Text {
 
 // Every reply that has a count's numbers begins by saying whether they can be trusted.
 spec fn starts_with_marks(line: Str, count: Count) -> Bool {
-  marks = match (count.saw_motion, count.saw_trip, count.saw_light_change) {
+  marks = match (count.saw_motion, count.lighting.saw_trip, count.lighting.saw_change) {
     (false, false, false) => "valid=yes moved=no tripped=no light_changed=no"
     (true, false, false) => "valid=no moved=yes tripped=no light_changed=no"
     (false, true, false) => "valid=no moved=no tripped=yes light_changed=no"
@@ -90,8 +92,8 @@ spec fn ends_with_light_and_seed(line: Str, light: Light, settings: Settings) ->
 
 fn heading(count: Count) -> Text {
   var line = "ok count={count.number} valid={yes_or_no(count.is_valid())}"
-  line += " moved={yes_or_no(count.saw_motion)} tripped={yes_or_no(count.saw_trip)}"
-  line += " light_changed={yes_or_no(count.saw_light_change)}"
+  line += " moved={yes_or_no(count.saw_motion)} tripped={yes_or_no(count.lighting.saw_trip)}"
+  line += " light_changed={yes_or_no(count.lighting.saw_change)}"
   line
 }
 
@@ -109,7 +111,8 @@ pub fn scan_table(scan: Scan, rows: [Row]) -> Text {
   claim ends_with_setup(result, scan)
 
   var line = "ok scan={scan.number} state={scan.state} valid={yes_or_no(scan.is_valid())}"
-  line += " tripped={yes_or_no(scan.saw_trip)} light_changed={yes_or_no(scan.saw_light_change)}"
+  line += " tripped={yes_or_no(scan.lighting.saw_trip)}"
+  line += " light_changed={yes_or_no(scan.lighting.saw_change)}"
   line += " points={scan.plan.points.size}"
   line += column("counts", rows, row => "{row.count.number}")
   line += column("angle_a", rows, row => "{row.count.angles.a}")
@@ -119,12 +122,12 @@ pub fn scan_table(scan: Scan, rows: [Row]) -> Text {
   line += column("pairs", rows, row => "{row.pairs}")
   line += " seconds={scan.plan.length}"
   line += delays_and_window(scan.settings)
-  line += light_and_seed(scan.light, scan.settings)
+  line += light_and_seed(scan.lighting.at_start, scan.settings)
   line
 }
 
 spec fn starts_with_state(line: Str, scan: Scan) -> Bool {
-  marks = match (scan.saw_trip, scan.saw_light_change) {
+  marks = match (scan.lighting.saw_trip, scan.lighting.saw_change) {
     (false, false) if scan.state == :done => "valid=yes tripped=no light_changed=no"
     (false, false) => "valid=no tripped=no light_changed=no"
     (true, false) => "valid=no tripped=yes light_changed=no"
@@ -137,7 +140,7 @@ spec fn starts_with_state(line: Str, scan: Scan) -> Bool {
 
 spec fn ends_with_setup(line: Str, scan: Scan) -> Bool {
   Settings { seed, counts_since_seed, window, delays } = scan.settings
-  Light { source, stray } = scan.light
+  Light { source, stray } = scan.lighting.at_start
   line.ends_with(
     " seconds={scan.plan.length} delay_a={delays.a} delay_b={delays.b} window={window}"
       + " source={source} light_a={stray.a} light_b={stray.b}"

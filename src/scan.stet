@@ -5,7 +5,8 @@
 import ./bench { Bench, is_any_tripped, keeps_finished_counts }
 import ./channel { Both }
 import ./count { Count, Settings }
-import ./optics { Light, Optics }
+import ./lighting { Lighting }
+import ./optics { Optics }
 import ./plan { Plan }
 
 pub type State = running | done | stopped
@@ -15,9 +16,7 @@ pub type Scan {
   pub readonly plan: Frozen<Plan>,
   pub readonly state: State = :running,
   pub readonly settings: Settings,  // as they were when the scan was accepted
-  pub readonly light: Light,        // as it was then too
-  pub readonly saw_trip: Bool = false,
-  pub readonly saw_light_change: Bool = false,
+  pub readonly lighting: Lighting,
 
   // Its counts have consecutive numbers, from this one.
   pub readonly first_count: Size,
@@ -36,7 +35,9 @@ pub type Scan {
 
   // It keeps what it was accepted with.
   claim every method {
-    @plan == old @plan and @settings == old @settings and @light == old @light
+    @plan == old @plan
+      and @settings == old @settings
+      and @lighting.at_start == old @lighting.at_start
   }
 
   // Once it has ended, it never changes.
@@ -61,8 +62,9 @@ pub spec fn Scan.is_point(self, at: Int, count: Count) -> Bool {
     and not count.is_stopped
     and count.length == @plan.length
     and @has_settings_for(at, count.settings)
-    and (@saw_trip or not count.saw_trip)
-    and (@saw_light_change or (not count.saw_light_change and count.light == @light))
+    and (@lighting.saw_trip or not count.lighting.saw_trip)
+    and (@lighting.saw_change
+      or (not count.lighting.saw_change and count.lighting.at_start == @lighting.at_start))
 }
 
 // Each finished point has its count, until the bench discards that.
@@ -83,8 +85,8 @@ pub spec fn Scan.has_charge_of(self, bench: Bench) -> Bool {
     and bench.optics.arms.a.polarizer.target == @plan.points[@points_finished].a
     and bench.optics.arms.b.polarizer.target == @plan.points[@points_finished].b
     and @has_settings_for(@points_started, bench.settings)
-    and (@saw_trip or not is_any_tripped(bench.optics))
-    and (@saw_light_change or bench.optics.light == @light)
+    and (@lighting.saw_trip or not is_any_tripped(bench.optics))
+    and (@lighting.saw_change or bench.optics.light == @lighting.at_start)
     and (@points_started == @points_finished
       or (bench.latest_count is some(count)
         and @is_point(@points_finished, count)
@@ -100,10 +102,8 @@ pub spec fn Scan.continues(self, earlier: Scan) -> Bool {
   @number == earlier.number
     and @plan == earlier.plan
     and @first_count == earlier.first_count
-    and @light == earlier.light
     and @settings == earlier.settings
-    and @saw_trip == earlier.saw_trip
-    and @saw_light_change == earlier.saw_light_change
+    and @lighting == earlier.lighting
     and @points_finished >= earlier.points_finished
 }
 
@@ -127,20 +127,19 @@ pub fn Scan.start(number: Size, plan: Plan, edit bench: Bench, now: MonotonicTim
   proved require now < MonotonicTime.distant_future()
   claim result.number == number and result.plan.value == plan
   claim result.state != :stopped and (result.state != :running or now < bench.busy_until())
-  claim result.light == bench.optics.light and result.settings == old bench.settings
-  claim result.saw_trip == is_any_tripped(bench.optics) and not result.saw_light_change
+  claim result.lighting.at_start == bench.optics.light and result.settings == old bench.settings
+  claim result.lighting.saw_trip == is_any_tripped(bench.optics) and not result.lighting.saw_change
   claim result.agrees_with(bench, now) and only_turned_and_counted(old bench, bench, now)
 
   var scan = Scan {
     number,
     plan: Frozen.of(plan),
     settings: bench.settings,
-    light: bench.optics.light,
+    lighting: Lighting(bench.optics),
     first_count: bench.latest_count_number() + 1,
     arrivals: Both { a: now, b: now },
   }
 
-  scan.observe(bench.optics)
   scan.turn_to_next_point(edit bench, now)
   scan.catch_up(edit bench, now)
   scan
@@ -148,13 +147,11 @@ pub fn Scan.start(number: Size, plan: Plan, edit bench: Bench, now: MonotonicTim
 
 pub fn Scan.is_running(self) -> Bool { @state == :running }
 
-pub fn Scan.is_valid(self) -> Bool { @state == :done and not (@saw_trip or @saw_light_change) }
+pub fn Scan.is_valid(self) -> Bool { @state == :done and not @lighting.is_marked() }
 
 // Takes note of the optics as they are from now on.
 pub fn Scan.observe(edit self, optics: Optics) {
-  if not @is_running() { return }
-  if optics.arms.a.is_tripped or optics.arms.b.is_tripped { @saw_trip = true }
-  if optics.light != @light { @saw_light_change = true }
+  if @is_running() { @lighting.observe(optics) }
 }
 
 // Takes every step that's due by `now`.

@@ -132,10 +132,10 @@ pub fn Station.adjust(edit self, adjustment: Adjustment) fails ScanError | Still
       and scan.is_running()
       and scan.plan == was.plan
       and scan.settings == was.settings
-      and scan.light == was.light
-      and scan.saw_trip == (was.saw_trip or is_any_tripped(@bench.optics))
-      and scan.saw_light_change
-        == (was.saw_light_change or sets_another_rate(adjustment, old @bench.optics))
+      and scan.lighting.at_start == was.lighting.at_start
+      and scan.lighting.saw_trip == (was.lighting.saw_trip or is_any_tripped(@bench.optics))
+      and scan.lighting.saw_change
+        == (was.lighting.saw_change or sets_another_rate(adjustment, old @bench.optics))
   }
 
   if not is_allowed_in_a_scan(adjustment) { @refuse_if_scanning() }
@@ -164,9 +164,9 @@ pub fn Station.start_scan(edit self, plan: Plan) -> Size fails ScanError | Count
       and result == (old self).latest_scan_number() + 1
       and scan.plan.value == plan
       and scan.settings == old @bench.settings
-      and scan.light == (old @bench).optics.light
-      and scan.saw_trip == is_any_tripped(old @bench.optics)
-      and not scan.saw_light_change
+      and scan.lighting.at_start == (old @bench).optics.light
+      and scan.lighting.saw_trip == is_any_tripped(old @bench.optics)
+      and not scan.lighting.saw_change
   }
 
   @refuse_if_scanning()
@@ -227,8 +227,9 @@ pub fn Station.table_of(self, number: Int) -> ScanTable fails ScanError {
 
   // A valid table never misses a point, or mixes points that were taken in different light.
   claim if succeeds and result.scan.is_valid() {
-    result.counts.size == result.scan.plan.points.size
-      and every count in result.counts { count.is_valid() and count.light == result.scan.light }
+    result.counts.size == result.scan.plan.points.size and every count in result.counts {
+      count.is_valid() and count.lighting.at_start == result.scan.lighting.at_start
+    }
   }
 
   scan = @recent_scan(number) else fail ScanError.no_such_scan

@@ -62,7 +62,7 @@ test "a change of light marks a scan from its first microsecond to its last, how
   steps: List<Adjustment> = [:light(:b, rate), :light(:b, 0), :restart(:b)]
   for step in steps { station.adjust(step) }
   scan = station.table_at(1, start + 1h).scan
-  expect scan.saw_light_change == is_marked and scan.saw_trip == (is_marked and trips)
+  expect scan.lighting.saw_change == is_marked and scan.lighting.saw_trip == (is_marked and trips)
   expect scan.is_valid() == not is_marked
 }
 
@@ -74,7 +74,7 @@ test "a detector that's off when a scan is accepted marks it, even if no count s
   _ = station.start_scan(plan_of("90"))
   station.adjust(:restart(:a))
   ScanTable { scan, counts } = station.table_at(1, now + 1h)
-  expect scan.saw_trip and not scan.saw_light_change and not scan.is_valid()
+  expect scan.lighting.saw_trip and not scan.lighting.saw_change and not scan.is_valid()
   expect counts[0].is_valid()
 }
 

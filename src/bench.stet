@@ -1,4 +1,5 @@
 // One student's instrument. Its rules are given the time, and use no ports.
+import ./archive { Archive }
 import ./channel { Both, Channel }
 import ./correlator { Window }
 import ./count { Count, Delay, Length, Seed, Settings }
@@ -12,10 +13,7 @@ pub type Bench {
   pub readonly optics: Optics,
   pub readonly settings: Settings = Settings {},
   pub readonly latest_count: Count? = none,
-
-  // Oldest first. Every command copies the bench, and a new count copies this list, so both the
-  // list and its counts are shared between copies.
-  earlier_counts: Frozen<List<Frozen<Count>>> = Frozen.of([]),
+  earlier_counts: Archive<Count> = Archive(),
 
   // This lets the claims tell a change of light during a count from one after its end.
   last_adjusted: MonotonicTime = MonotonicTime.distant_past(),
@@ -39,12 +37,13 @@ pub type Bench {
 
   // The 99 counts before the latest are kept, in order, and they had all ended when it started.
   claim if @latest_count is some(latest) {
-    @earlier_counts.size == min(latest.number - 1, 99) and every at in 0..@earlier_counts.size {
-      @earlier_counts[at].number == latest.number - @earlier_counts.size + at
-        and @earlier_counts[at].ends() <= latest.started
-    }
+    @earlier_counts.items.size == min(latest.number - 1, 99)
+      and @earlier_counts.discarded + @earlier_counts.items.size == latest.number - 1
+      and every at, count in @earlier_counts.items {
+        count.number == @earlier_counts.discarded + at + 1 and count.ends() <= latest.started
+      }
   } else {
-    @earlier_counts.is_empty()
+    @earlier_counts.items.is_empty() and @earlier_counts.discarded == 0
   }
 
   // Only an adjustment touches the light, the polarizers or the detectors.
@@ -287,12 +286,7 @@ pub fn Bench.start_count(edit self, length: Length, now: MonotonicTime) -> Size 
 
   @refuse_if_counting(now)
   number = @latest_count_number() + 1
-  if @latest_count.take() is some(finished) {
-    var earlier = @earlier_counts.value + [Frozen.of(finished)]
-    if earlier.size == max_counts { earlier.remove(0) }
-    @earlier_counts = Frozen.of(earlier)
-  }
-
+  if @latest_count.take() is some(ended) { @earlier_counts.add(ended, room: max_counts - 1) }
   @latest_count = Count(number, length, @settings, @optics, now)
   @settings.counts_since_seed += 1
   number
@@ -322,10 +316,7 @@ pub fn Bench.kept_count(self, number: Int) -> Count? {
   claim (result is not none) == is_among_latest_100(number, self)
   claim if result is some(count) { count.number == number }
 
-  latest = try @latest_count
-  if number == latest.number { return latest }
-  earlier = try @earlier_counts.get(@earlier_counts.size - (latest.number - try Size.of(number)))
-  earlier.value
+  if number == @latest_count_number() { @latest_count } else { @earlier_counts.get(number) }
 }
 
 // The caller names the count, so that it never gets someone else's by mistake.
@@ -365,9 +356,7 @@ pub fn Bench.refuse_if_counting(self, now: MonotonicTime) fails CountError {
   if @running_count_number(now) is some(number) { fail CountError.running(number) }
 }
 
-pub fn Bench.has_discarded(self, number: Size) -> Bool {
-  number <= @latest_count_number() - max_counts
-}
+pub fn Bench.has_discarded(self, number: Size) -> Bool { number <= @earlier_counts.discarded }
 
 // Returns when the later of the two polarizers comes to rest.
 pub fn Bench.last_arrival(self) -> MonotonicTime {

@@ -1,5 +1,6 @@
 // A bench and its scans. Callers reach a bench only through here, so a running scan can refuse
 // whatever would get in its way.
+import ./archive { Archive }
 import ./bench {
   Adjustment, Bench, CountError, is_any_tripped, keeps_finished_counts, sets_another_rate,
 }
@@ -15,26 +16,26 @@ const max_scans = 10
 pub type Station {
   pub readonly bench: Bench,
   pub readonly latest_scan: Scan? = none,
+  earlier_scans: Archive<Scan> = Archive(),
 
   // The time that the scan has caught up to. Everything that's done or read here is as of then.
   pub readonly now: MonotonicTime = MonotonicTime.distant_past(),
-
-  // Oldest first. Every command copies the station, so this is shared between copies.
-  earlier_scans: Frozen<List<Scan>> = Frozen.of([]),
 }
   claim @now < MonotonicTime.distant_future()
 
   // The 9 scans before the latest are here, in order, and they have all ended.
   claim if @latest_scan is some(latest) {
-    @earlier_scans.size == min(latest.number - 1, 9) and every at, scan in @earlier_scans {
-      scan.number == latest.number - @earlier_scans.size + at and scan.state != :running
-    }
+    @earlier_scans.items.size == min(latest.number - 1, 9)
+      and @earlier_scans.discarded + @earlier_scans.items.size == latest.number - 1
+      and every at, scan in @earlier_scans.items {
+        scan.number == @earlier_scans.discarded + at + 1 and scan.state != :running
+      }
   } else {
-    @earlier_scans.is_empty()
+    @earlier_scans.items.is_empty() and @earlier_scans.discarded == 0
   }
 
   // Every point of every scan was counted as planned, and a running scan has no step overdue.
-  claim every scan in @earlier_scans { scan.is_on_record(@bench, @now) }
+  claim every scan in @earlier_scans.items { scan.is_on_record(@bench, @now) }
   claim if @latest_scan is some(scan) {
     scan.agrees_with(@bench, @now) and (scan.state != :running or @now < @bench.busy_until())
   }
@@ -173,10 +174,7 @@ pub fn Station.start_scan(edit self, plan: Plan) -> Size fails ScanError | Count
   @bench.refuse_if_counting(@now)
 
   number = @latest_scan_number() + 1
-  if @latest_scan is some(ended) {
-    @earlier_scans = Frozen.of(@earlier_scans.last_items(max_scans - 2) + [ended])
-  }
-
+  if @latest_scan.take() is some(ended) { @earlier_scans.add(ended, room: max_scans - 1) }
   @latest_scan = Scan.start(number, plan, edit @bench, @now)
   number
 }
@@ -206,9 +204,7 @@ pub fn Station.recent_scan(self, number: Int) -> Scan? {
     == (max(@latest_scan_number() - 10, 0) < number <= @latest_scan_number())
   claim if result is some(scan) { scan.number == number }
 
-  latest = try @latest_scan
-  if number == latest.number { return latest }
-  @earlier_scans.get(@earlier_scans.size - (latest.number - try Size.of(number)))
+  if number == @latest_scan_number() { @latest_scan } else { @earlier_scans.get(number) }
 }
 
 pub fn Station.table_of(self, number: Int) -> ScanTable fails ScanError {

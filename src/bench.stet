@@ -128,7 +128,7 @@ pub fn Bench.new() -> Bench { Bench { optics: Optics() } }
 fn Bench.latest_change(self) -> MonotonicTime {
   latest_move = max(@optics.arms.a.polarizer.started, @optics.arms.b.polarizer.started)
   latest = max(latest_move, @last_adjusted)
-  if @latest_count is some(count) { max(latest, count.last_observed) } else { latest }
+  if @latest_count is some(count) { max(latest, count.latest_change()) } else { latest }
 }
 
 pub fn Bench.adjust(edit self, adjustment: Adjustment, now: MonotonicTime) fails StillTooBright {
@@ -197,7 +197,7 @@ pub fn Bench.adjust(edit self, adjustment: Adjustment, now: MonotonicTime) fails
       and count.settings == was.settings
       and count.angles == was.angles
       and count.lighting.at_start == was.lighting.at_start
-      and count.is_stopped == was.is_stopped
+      and count.stopped_at == was.stopped_at
   } else {
     @latest_count is none
   }
@@ -269,7 +269,7 @@ pub fn Bench.start_count(edit self, length: Length, now: MonotonicTime) -> Size 
       and count.number == ((old @latest_count)?.number else 0) + 1
       and count.started == now
       and count.length == length
-      and not count.is_stopped
+      and count.stopped_at is none
       and count.settings == old @settings
       and @optics.light == count.lighting.at_start
       and every ms: Size { count.optics_at(ms) == @optics }
@@ -300,7 +300,7 @@ pub fn Bench.stop_count(edit self, now: MonotonicTime) {
   claim if old @latest_count is some(was) and was.is_running(now) {
     @latest_count is some(count)
       and count.number == was.number
-      and count.is_stopped
+      and count.stopped_at == now
       and count.ends() == now
   } else {
     self == old self
@@ -322,7 +322,7 @@ pub fn Bench.kept_count(self, number: Int) -> Count? {
 // The caller names the count, so that it never gets someone else's by mistake.
 pub fn Bench.finished_count(self, number: Int, now: MonotonicTime) -> Count fails CountError {
   claim succeeds
-    == (@kept_count(number) is some(count) and now >= count.ends() and not count.is_stopped)
+    == (@kept_count(number) is some(count) and now >= count.ends() and count.stopped_at is none)
   claim if succeeds {
     result == @kept_count(number) and result.number == number and now >= result.ends()
   }
@@ -336,7 +336,7 @@ pub fn Bench.finished_count(self, number: Int, now: MonotonicTime) -> Count fail
 
   count = @kept_count(number) else fail CountError.no_such_count
   if count.is_running(now) { fail CountError.running(count.number) }
-  if count.is_stopped { fail CountError.stopped(count.number) }
+  if count.stopped_at is not none { fail CountError.stopped(count.number) }
   count
 }
 

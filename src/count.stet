@@ -39,12 +39,15 @@ pub type Count {
   pub readonly angles: Both<Angle>,  // as they were at the start
   pub readonly saw_motion: Bool,
   pub readonly lighting: Lighting,
-  pub readonly last_observed: MonotonicTime,
-  pub readonly is_stopped: Bool = false,  // If so, it ended when it was last observed.
+  pub readonly stopped_at: MonotonicTime? = none,
+  last_observed: MonotonicTime,
   phases: List<Phase>,
 }
-  // The phases are in order from the count's start, and none is after the next slice's start.
+  // It starts, is observed and may be stopped, in that order.
   claim @started <= @last_observed
+  claim if @stopped_at is some(stop) { @last_observed <= stop }
+
+  // The phases are in order from the count's start, and none is after the next slice's start.
   claim @phases.size > 0 and @phases[0].from_ms == 0
   claim every later in 0..@phases.size {
     every earlier in 0..later { @phases[earlier].from_ms < @phases[later].from_ms }
@@ -96,17 +99,18 @@ fn Count.next_slice_ms(self, time: MonotonicTime) -> Int {
   (time - @started).round_up(Duration.from_ms(slice_ms)).ms()
 }
 
-pub fn Count.ends(self) -> MonotonicTime {
-  if @is_stopped { @last_observed } else { @time_at(@length.units) }
-}
+// Returns when the count was last observed or stopped.
+pub fn Count.latest_change(self) -> MonotonicTime { @stopped_at else @last_observed }
+
+pub fn Count.ends(self) -> MonotonicTime { @stopped_at else @time_at(@length.units) }
 
 pub fn Count.is_running(self, now: MonotonicTime) -> Bool {
   // The bench's claims rest on this, so it's tied to the count's length.
-  claim if not @is_stopped and now < MonotonicTime.distant_future() {
+  claim if @stopped_at is none and now < MonotonicTime.distant_future() {
     result == ((now - @started).micros() < 1000 * @length.units)
   }
 
-  claim if @is_stopped and now >= @last_observed { not result }
+  claim if @stopped_at is some(stop) and now >= stop { not result }
 
   now < @ends()
 }
@@ -119,7 +123,7 @@ pub fn Count.is_valid(self) -> Bool {
 
 // Takes note of the optics as they are from `now` on.
 pub fn Count.observe(edit self, optics: Optics, now: MonotonicTime) {
-  require now >= @last_observed
+  require now >= @latest_change()
 
   // Each slice that starts from now on gets these optics, and the earlier ones keep theirs.
   claim if @is_running(now) {
@@ -143,11 +147,9 @@ pub fn Count.observe(edit self, optics: Optics, now: MonotonicTime) {
 
 // Ends the count early, if it's running.
 pub fn Count.stop(edit self, now: MonotonicTime) {
-  require now >= @last_observed
+  require now >= @latest_change()
 
-  if not @is_running(now) { return }
-  @last_observed = now
-  @is_stopped = true
+  if @is_running(now) { @stopped_at = now }
 }
 
 pub fn Count.optics_at(self, elapsed_ms: Size) -> Optics {

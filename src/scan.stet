@@ -59,7 +59,7 @@ pub spec fn Scan.is_point(self, at: Int, count: Count) -> Bool {
   0 <= at < @plan.points.size
     and count.angles == @plan.points[at]
     and not count.saw_motion
-    and not count.is_stopped
+    and count.stopped_at is none
     and count.length == @plan.length
     and @has_settings_for(at, count.settings)
     and (@lighting.saw_trip or not count.lighting.saw_trip)

@@ -10,7 +10,8 @@ import ./plan { Plan, read_angles }
 import ./polarizer { Angle, Degrees }
 import ./state { BenchName }
 
-// The bench says whether it has such a count, so even a negative number is read.
+// The bench says whether it has such a count, so even a negative number is read. Counts are
+// numbered by a Size, which ends at 2^56, and NOTES.md has a number beyond that give `usage`.
 type CountNumber = Int where it <= Size.largest()
 
 pub type Command =
@@ -63,8 +64,8 @@ fn parse_arguments(verb: Verb, arguments: [Str]) -> Command? {
     (:bench, [name]) => :bench(try BenchName.of(name))
     (:count, [length]) => :count(try Length.of(try Seconds.read(length)))
     (:wait, []) => :wait
-    (:result, [number]) => :result(try CountNumber.of(try number.to_int()))
-    (:pairs, [number]) => :pairs(try CountNumber.of(try number.to_int()))
+    (:result, [number]) => :result(try read_count_number(number))
+    (:pairs, [number]) => :pairs(try read_count_number(number))
     (:histogram, [number, start, width, bin_count]) => {
       axis = Axis {
         start: try Start.of(try Nanoseconds.read(start)),
@@ -72,7 +73,7 @@ fn parse_arguments(verb: Verb, arguments: [Str]) -> Command? {
         bin_count: try BinCount.of(try bin_count.to_int()),
       }
 
-      :histogram(try CountNumber.of(try number.to_int()), axis)
+      :histogram(try read_count_number(number), axis)
     }
     (:scan, [length, a, b]) => {
       angles = Both { a: try read_angles(a), b: try read_angles(b) }
@@ -100,6 +101,8 @@ fn parse_adjustment(verb: Verb, arguments: [Str]) -> Adjustment? {
     else => none
   }
 }
+
+fn read_count_number(text: Str) -> CountNumber? { CountNumber.of(try text.to_int()) }
 
 expect parse(" rotate  b -22.5") == :adjust(:rotate(:b, -22.5))
 

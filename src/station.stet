@@ -110,9 +110,8 @@ fn Station.refuse_if_scanning(self) fails ScanError {
 }
 
 table is_allowed_in_a_scan(adjustment: Adjustment) -> Bool {
-  :source(_) or :light(_, _) or :restart(_) => true
-  :rotate(_, _) or :delay(_, _) or :window(_) or :seed(_) => false
-  :reset                                    => false
+  :source(_) or :light(_, _) or :restart(_)                         => true
+  :rotate(_, _) or :delay(_, _) or :window(_) or :seed(_) or :reset => false
 }
 
 pub fn Station.adjust(edit self, adjustment: Adjustment) fails ScanError | StillTooBright {

@@ -23,7 +23,6 @@ There are no open questions.
 - Restarting a detector that's already on does nothing. A tripped detector gives no dark counts either.
 
 ### Counts
-- A bench runs one count at a time. Counts are independent, so add several to measure for over 60 s.
 - A detection pairs with the earliest free one on the other channel that's within the window, even if a later one is nearer. So a wide window under bright light skews the histogram.
 - A move, a change of light or a restart reaches a running count's numbers within 10 ms. Its marks are exact to the microsecond. So a count can include up to 10 ms of detections after a trip.
 - A change of light marks a count even if it's too brief or too late to reach its numbers. A refused command sets no mark, and a change that also trips a detector sets both. A `reset` only marks a count if it turns a polarizer or changes the light.

@@ -5,7 +5,7 @@ import ./scenes/helpers {
   ask, expect_repeatable, number_in, seed_42_result, with_server, without_totals,
 }
 
-test "the session in README.md runs as shown" with scenarios {
+test "a first session gets a result and a histogram, and trips a detector" with scenarios {
   with_server(() => {
     expect ask("ada", "bench ada") == "ok"
     expect ask("ada", "seed 42") == "ok"

@@ -10,8 +10,8 @@ import ./plan { Plan, read_angles }
 import ./polarizer { Angle, Degrees }
 import ./state { BenchName }
 
-// The bench says whether it has such a count, so even a negative number is read. Counts are
-// numbered by a Size, which ends at 2^56, and NOTES.md has a number beyond that give `usage`.
+// The bench says whether it has such a count, so even a negative number is read. A count's number
+// is a Size, so none can be over 2^56. A larger one gives `usage`, as NOTES.md says.
 type CountNumber = Int where it <= Size.largest()
 
 pub type Command =
